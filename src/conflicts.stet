@@ -1,0 +1,89 @@
+// Finds the reason why an animal can't have made a trail.
+import ./rules
+import ./slab { Animal, Gait, Print, Step, step_between }
+
+// Why a print can't come where it does in a trail.
+pub type Conflict =
+  // Conflicts of foot.
+  | wrong_shape
+  | same_foot
+  // Conflicts of stride.
+  | no_step
+  | breaks_repeat(taken: Step, earlier: Step)
+  | off_notes(taken: Step)
+  // A conflict of order.
+  | under_own_print
+
+// What each conflict says about the print at this position.
+spec fn is_true(conflict: Conflict, animal: Animal, prints: [Print], at: Int) -> Bool {
+  0 <= at < prints.size and match conflict {
+    :wrong_shape => prints[at].shape != animal.species.shape
+    :same_foot => at > 0 and prints[at].foot == prints[at - 1].foot
+    :no_step => at > 0 and rules.step_onto(prints, at) is none
+    :breaks_repeat(taken, earlier) => taken != earlier
+      and rules.step_onto(prints, at) == some(taken)
+      and rules.step_onto(prints, at - animal.gait.size) == some(earlier)
+    :off_notes(taken) => rules.step_onto(prints, at) == some(taken)
+      and every phase in 0..animal.gait.size {
+        not rules.agrees_with_notes(animal.gait, phase, prints, at + 1)
+      }
+    :under_own_print => any earlier in 0..at { prints[earlier].covers(prints[at]) }
+  }
+}
+
+fn agrees_from(gait: Gait, phase: Size, prints: [Print], count: Size) -> Bool {
+  require count <= prints.size
+  claim result == rules.agrees_with_notes(gait, phase, prints, count)
+
+  for at in 1..count {
+    noted = gait[(phase + at) % gait.size]
+    if noted is not none and noted != step_between(prints[at - 1], prints[at]) { return false }
+  }
+
+  true
+}
+
+fn agrees_somewhere(gait: Gait, prints: [Print], count: Size) -> Bool {
+  require count <= prints.size
+  claim result == any phase in 0..gait.size { rules.agrees_with_notes(gait, phase, prints, count) }
+
+  for phase in 0..gait.size {
+    if agrees_from(gait, phase, prints, count) { return true }
+  }
+
+  false
+}
+
+// Judges the print at this position, given those before it.
+pub fn conflict_at(animal: Animal, prints: [Print], at: Size) -> Conflict? {
+  require at < prints.size
+  claim if result is some(conflict) { is_true(conflict, animal, prints, at) }
+  claim if rules.could_walk(animal, prints) { result is none }
+
+  print = prints[at]
+  if print.shape != animal.species.shape { return :wrong_shape }
+  if at == 0 { return none }
+  if print.foot == prints[at - 1].foot { return :same_foot }
+  taken = step_between(prints[at - 1], print) else return :no_step
+
+  repeated = at - animal.gait.size
+  if repeated >= 1 and step_between(prints[repeated - 1], prints[repeated]) is some(earlier) {
+    if earlier != taken { return :breaks_repeat(taken, earlier) }
+  }
+
+  if not agrees_somewhere(animal.gait, prints, at + 1) { return :off_notes(taken) }
+  if prints[..at].any(earlier => earlier.covers(print)) { return :under_own_print }
+  none
+}
+
+// Returns the first conflict in a trail, and the position of its print.
+pub fn first_conflict(animal: Animal, prints: [Print]) -> (Size, Conflict)? {
+  claim (result is none) == rules.could_walk(animal, prints)
+  claim if result is some((at, conflict)) { is_true(conflict, animal, prints, at) }
+
+  for at in 0..prints.size {
+    if conflict_at(animal, prints, at) is some(conflict) { return (at, conflict) }
+  }
+
+  none
+}

@@ -1,0 +1,42 @@
+// The rules of the puzzle, as terms for claims. The program doesn't run any of this.
+import ./slab { Animal, Gait, Print, Step, step_between }
+
+// The step that landed on the print at this position.
+pub spec fn step_onto(prints: [Print], at: Int) -> Step? {
+  if 1 <= at < prints.size { step_between(prints[at - 1], prints[at]) } else { none }
+}
+
+// Whether the first `count` prints agree with the steps that the field notes give, if the gait is
+// read from `phase` on.
+pub spec fn agrees_with_notes(gait: Gait, phase: Int, prints: [Print], count: Int) -> Bool {
+  every at in 1..count {
+    gait[(phase + at).floor_mod(gait.size)] is none
+      or gait[(phase + at).floor_mod(gait.size)] == step_onto(prints, at)
+  }
+}
+
+// Whether this animal could have made these prints, one after another.
+pub spec fn could_walk(animal: Animal, prints: [Print]) -> Bool {
+  has_right_feet(animal, prints) and keeps_gait(animal.gait, prints) and is_in_time(prints)
+}
+
+pub spec fn has_right_feet(animal: Animal, prints: [Print]) -> Bool {
+  every at in 0..prints.size {
+    prints[at].shape == animal.species.shape and (at == 0 or prints[at].foot != prints[at - 1].foot)
+  }
+}
+
+pub spec fn keeps_gait(gait: Gait, prints: [Print]) -> Bool {
+  (every at in 1..prints.size { step_onto(prints, at) is not none })
+    and (every at in gait.size + 1..prints.size {
+      step_onto(prints, at) == step_onto(prints, at - gait.size)
+    })
+    and (any phase in 0..gait.size { agrees_with_notes(gait, phase, prints, prints.size) })
+}
+
+// No print of the trail lies on top of a later one.
+pub spec fn is_in_time(prints: [Print]) -> Bool {
+  every later in 0..prints.size {
+    every earlier in 0..later { not prints[earlier].covers(prints[later]) }
+  }
+}
