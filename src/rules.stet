@@ -1,5 +1,5 @@
 // The rules of the puzzle, as terms for claims. The program doesn't run any of this.
-import ./slab { Animal, Gait, Print, Step, step_between }
+import ./slab { Animal, Gait, Print, Step, Trail, step_between }
 
 // The step that landed on the print at this position.
 pub spec fn step_onto(prints: [Print], at: Int) -> Step? {
@@ -38,5 +38,18 @@ pub spec fn keeps_gait(gait: Gait, prints: [Print]) -> Bool {
 pub spec fn is_in_time(prints: [Print]) -> Bool {
   every later in 0..prints.size {
     every earlier in 0..later { not prints[earlier].covers(prints[later]) }
+  }
+}
+
+// No print is in two trails, or twice in one.
+pub spec fn shares_no_print(trails: [Trail]) -> Bool {
+  every a in 0..trails.size {
+    every b in 0..trails.size {
+      every i in 0..trails[a].prints.size {
+        every j in 0..trails[b].prints.size {
+          trails[a].prints[i] != trails[b].prints[j] or (a == b and i == j)
+        }
+      }
+    }
   }
 }

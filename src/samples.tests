@@ -1,6 +1,6 @@
 // Trails and slabs that are made by hand, for the tests of several modules.
 import ./slab {
-  Animal, Column, Gait, Heading, Print, Row, Species, Spot, Step, Stride, Trail, Turn,
+  Animal, Column, Gait, Heading, Print, Row, Slab, Species, Spot, Step, Stride, Trail, Turn,
 }
 
 pub fn step(turn: Turn, stride: Stride) -> Step { Step { turn, stride } }
@@ -21,4 +21,34 @@ pub fn walk(
 
   gait: Gait = steps.map(known => some(known))
   Trail { animal: Animal { species, gait, print_count: count }, prints }
+}
+
+// Returns these trails with each print on top of any earlier one on its spot.
+pub fn stamped(take trails: List<Trail>) -> List<Trail> {
+  var trodden = Set<Spot>()
+  for edit trail in trails {
+    for edit print in trail.prints {
+      print.is_on_top = trodden.has(print.spot)
+      trodden.add(print.spot)
+    }
+  }
+
+  trails
+}
+
+// Dasher goes east along row 2, then Mudpup goes south over one of its prints, and then Tallneck
+// goes west along row 5, over one of Mudpup's.
+pub fn crossroads() -> List<Trail> {
+  stamped([
+    walk(:dasher, (0, 2), :east, [step(0, 1), step(0, 2)], 5),
+    walk(:mudpup, (3, 0), :south, [step(0, 2), step(0, 3)], 4),
+    walk(:tallneck, (8, 5), :west, [step(0, 1), step(0, 3)], 5),
+  ])
+}
+
+pub fn slab_of(trails: [Trail]) -> Slab {
+  Slab {
+    prints: trails.flat_map(trail => trail.prints),
+    animals: trails.map(trail => trail.animal),
+  }
 }

@@ -1,0 +1,85 @@
+// The player's account of a slab: a trail for each animal, in order of arrival.
+import ./rules
+import ./slab { Print, Slab, Trail }
+
+pub type Tracing { pub readonly slab: Slab, pub readonly trails: List<Trail> }
+  claim rules.shares_no_print(@trails)
+  // Trails are made of the slab's own prints.
+  claim every trail in @trails {
+    every print in trail.prints { @slab.prints.has(print) }
+  }
+  // The animals are the slab's, whatever order they're put in.
+  claim @trails.size == @slab.animals.size
+  claim every animal in @slab.animals {
+    any trail in @trails { trail.animal == animal }
+  }
+
+// Where a print is: its trail's place in the order of arrival, and its position in that trail.
+pub data Owner { place: Size, at: Size }
+
+pub type End = first | last
+
+pub fn Tracing.new(take slab: Slab) -> Tracing {
+  trails = slab.animals.map(animal => Trail { animal })
+  Tracing { slab, trails }
+}
+
+pub fn Tracing.owner(self, print: Print) -> Owner? {
+  claim (result is none) == every trail in @trails { not trail.prints.has(print) }
+  claim if result is some(owner) {
+    owner.place < @trails.size and @trails[owner.place].prints.get(owner.at) == some(print)
+  }
+
+  for place, trail in @trails {
+    if trail.prints.find(print) is some(at) { return Owner { place, at } }
+  }
+
+  none
+}
+
+// Adds a print at one end of a trail. Returns false if a trail has it already.
+pub fn Tracing.link(edit self, place: Size, end: End, print: Print) -> Bool {
+  require place < @trails.size and @slab.prints.has(print)
+  claim result == ((old self).owner(print) is none)
+  claim if not result { self == old self }
+  claim if result {
+    @trails[place].prints == match end {
+      :first => [print] + (old @trails)[place].prints
+      :last => (old @trails)[place].prints + [print]
+    }
+  }
+
+  if @owner(print) is not none { return false }
+  match end {
+    :first => @trails[place].prints.insert(0, print)
+    :last => @trails[place].prints.push(print)
+  }
+
+  true
+}
+
+// Frees the prints of a trail that come before `from`, and those from `to` on.
+pub fn Tracing.trim(edit self, place: Size, from: Size, to: Size) {
+  require place < @trails.size and from <= to <= @trails[place].prints.size
+
+  @trails[place].prints = copy @trails[place].prints[from..to]
+}
+
+// Swaps two animals in the order of arrival. Each keeps its trail.
+pub fn Tracing.swap_arrivals(edit self, a: Size, b: Size) {
+  require a < @trails.size and b < @trails.size
+
+  @trails.swap(a, b)
+}
+
+// Gives each of two animals the other's trail. They keep their places in the order.
+pub fn Tracing.swap_trails(edit self, a: Size, b: Size) {
+  require a < @trails.size and b < @trails.size
+
+  first = Trail { animal: @trails[a].animal, prints: @trails[b].prints }
+  second = Trail { animal: @trails[b].animal, prints: @trails[a].prints }
+  @trails[a] = first
+  @trails[b] = second
+}
+
+pub fn Tracing.linked_count(self) -> Int { @trails.sum(trail => trail.prints.size) }
