@@ -53,3 +53,28 @@ pub spec fn shares_no_print(trails: [Trail]) -> Bool {
     }
   }
 }
+
+// One of the upper trail's prints lies on top of one of the lower trail's.
+pub spec fn treads_on(upper: Trail, lower: Trail) -> Bool {
+  any top in upper.prints {
+    any beneath in lower.prints { top.covers(beneath) }
+  }
+}
+
+// Nobody treads on the prints of an animal that arrives later.
+pub spec fn is_in_order(trails: [Trail]) -> Bool {
+  every later in 0..trails.size {
+    every earlier in 0..later { not treads_on(trails[earlier], trails[later]) }
+  }
+}
+
+// With `shares_no_print`, this is what it means to explain a slab.
+pub spec fn explains(trails: [Trail], prints: [Print]) -> Bool {
+  (every print in prints {
+    any trail in trails { trail.prints.has(print) }
+  })
+    and (every trail in trails {
+      trail.prints.size == trail.animal.print_count and could_walk(trail.animal, trail.prints)
+    })
+    and is_in_order(trails)
+}

@@ -2,6 +2,7 @@
 import ./slab {
   Animal, Column, Gait, Heading, Print, Row, Slab, Species, Spot, Step, Stride, Trail, Turn,
 }
+import ./tracing { Tracing }
 
 pub fn step(turn: Turn, stride: Stride) -> Step { Step { turn, stride } }
 
@@ -51,4 +52,18 @@ pub fn slab_of(trails: [Trail]) -> Slab {
     prints: trails.flat_map(trail => trail.prints),
     animals: trails.map(trail => trail.animal),
   }
+}
+
+// Returns a tracing of this slab's animals that has these trails, in this order.
+pub fn traced(slab: Slab, trails: [Trail]) -> Tracing {
+  var tracing = Tracing.new(slab)
+  for place, trail in trails {
+    found = tracing.trails.find_where(other => other.animal == trail.animal)
+    tracing.swap_arrivals(place, found else panic("the slab has no such animal"))
+    for print in trail.prints {
+      if not tracing.link(place, :last, print) { panic("a print is used twice") }
+    }
+  }
+
+  tracing
 }

@@ -1,4 +1,6 @@
 // The player's account of a slab: a trail for each animal, in order of arrival.
+import ./conflicts
+import ./order
 import ./rules
 import ./slab { Print, Slab, Trail }
 
@@ -83,3 +85,25 @@ pub fn Tracing.swap_trails(edit self, a: Size, b: Size) {
 }
 
 pub fn Tracing.linked_count(self) -> Int { @trails.sum(trail => trail.prints.size) }
+
+pub fn Tracing.has_every_print(self) -> Bool {
+  claim result == every print in @slab.prints {
+    any trail in @trails { trail.prints.has(print) }
+  }
+
+  @slab.prints.all(print => @owner(print) is not none)
+}
+
+pub fn Tracing.is_explained(self) -> Bool {
+  claim result == rules.explains(@trails, @slab.prints)
+
+  @has_every_print()
+    and @trails.all(trail => is_finished(trail))
+    and order.misplaced(@trails) is none
+}
+
+// Whether a trail is all that its animal's field notes ask for.
+pub fn is_finished(trail: Trail) -> Bool {
+  trail.prints.size == trail.animal.print_count
+    and conflicts.first_conflict(trail.animal, trail.prints) is none
+}

@@ -1,4 +1,4 @@
-import ./samples { crossroads, slab_of }
+import ./samples { crossroads, slab_of, traced }
 
 // Dasher has its first three prints, and Mudpup its first.
 fn begun() -> Tracing {
@@ -39,4 +39,25 @@ test "animals keep their places when they change trails" {
   tracing.swap_trails(0, 1)
   expect tracing.trails.map(trail => (trail.animal.species.name, trail.prints.size))
     == [("dasher", 1), ("mudpup", 3), ("tallneck", 0)]
+}
+
+fn finished() -> Tracing { traced(slab_of(crossroads()), crossroads()) }
+
+test "the true trails explain the slab, but only in the true order" {
+  var tracing = finished()
+  expect tracing.is_explained() and not begun().is_explained()
+  tracing.swap_arrivals(0, each(1, 2))
+  expect not tracing.is_explained()
+}
+
+test "a slab isn't explained while a print is left over" {
+  var jumble = slab_of(crossroads())
+  jumble.prints.push(Print { ..jumble.prints[0], is_on_top: true })
+  expect not traced(jumble, crossroads()).is_explained()
+}
+
+test "a slab isn't explained by giving a trail to the wrong animal" {
+  var tracing = finished()
+  tracing.swap_trails(each(0, 1), 2)
+  expect not tracing.is_explained()
 }
