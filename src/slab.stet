@@ -97,5 +97,9 @@ pub data Animal { species: Species, gait: Gait, print_count: Size }
 
 pub data Slab { prints: List<Print>, animals: List<Animal> }
 
+pub fn Slab.is_stacked(self, spot: Spot) -> Bool {
+  @prints.any(print => print.spot == spot and print.is_on_top)
+}
+
 // The prints that one animal is said to have made, from first to last.
 pub data Trail { animal: Animal, prints: List<Print> = [] }
