@@ -79,7 +79,7 @@ fn repeated(pattern: Str, width: Int) -> Text {
   line
 }
 
-// A stack is drawn like a fraction, in a darker pit: the top print, a line, and the one beneath.
+// A stack is drawn like a fraction: the top print, a line, and the one beneath in shadow.
 pub fn draw_print(
   edit frame: Frame,
   at: Layout,
@@ -89,11 +89,18 @@ pub fn draw_print(
   style: Style,
 ) {
   (column, row) = at.cell(print.spot)
-  background = if jumble.is_stacked(print.spot) { palette.pit } else { style.background }
-  frame.put(
-    column - 1,
-    if Cursor.on(jumble, print).is_beneath { row + 1 } else { row },
-    glyph(print, tag),
-    Style { ..style, background, underline: print.is_on_top },
-  )
+  is_beneath = Cursor.on(jumble, print).is_beneath
+  background = if print.is_on_top {
+    palette.ridge
+  } else if is_beneath {
+    palette.pit
+  } else {
+    style.background
+  }
+
+  frame.put(column - 1, if is_beneath { row + 1 } else { row }, glyph(print, tag), Style {
+    ..style,
+    background,
+    underline: print.is_on_top,
+  })
 }

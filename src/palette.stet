@@ -3,6 +3,7 @@ import extra/tui { Color, Style }
 
 pub const night: Color = :rgb(24, 21, 19)
 pub const mud: Color = :rgb(66, 52, 40)
+pub const ridge: Color = :rgb(98, 78, 58)
 pub const pit: Color = :rgb(36, 28, 22)
 pub const grit: Color = :rgb(116, 96, 76)
 pub const bone: Color = :rgb(240, 228, 204)

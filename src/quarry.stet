@@ -11,7 +11,10 @@ const min_prints = 24
 const min_trail_prints = 7
 const max_trail_prints = 13
 
-// Each animal's trail is the most confusing of this many.
+// More stamps than this in a trail make the slab hard to read.
+const max_trail_stamps = 2
+
+// Each animal's trail is the best of this many.
 const auditions = 24
 
 // If this many walks give no trail, the mud is too crowded, and the slab is begun again.
@@ -71,11 +74,13 @@ fn audition(edit rng: Rng, earlier: [Trail], species: Species, gait_size: Size) 
   for _ in 0..max_walks {
     trail = cross(edit rng, mud, species, random_steps(edit rng, gait_size)) else continue
     if earlier.last() is some(previous) and order.stamp(trail, previous) is none { continue }
+    if trail.prints.count(print => print.is_on_top) > max_trail_stamps { continue }
     candidates.push(trail)
     if candidates.size == auditions { break }
   }
 
-  best = try candidates.find_max_by(trail => confusion(trail.prints, mud))
+  best =
+    try candidates.find_max_by(trail => confusion(trail.prints, mud) + spread(trail.prints, mud))
   candidates[best]
 }
 
@@ -83,6 +88,11 @@ fn audition(edit rng: Rng, earlier: [Trail], species: Species, gait_size: Size) 
 // other's print.
 fn confusion(prints: [Print], mud: [Print]) -> Int {
   prints.sum(new => mud.count(other => looks_linked(new, other) or looks_linked(other, new)))
+}
+
+// Counts the prints that land in open mud. Without this, the trails bunch up in one corner.
+fn spread(prints: [Print], mud: [Print]) -> Int {
+  prints.count(new => mud.all(other => new.spot.distance(other.spot) > 1))
 }
 
 fn looks_linked(from: Print, to: Print) -> Bool {
