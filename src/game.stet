@@ -1,13 +1,28 @@
 // The state of the game, and what the player can do to it. It knows nothing about the screen.
 import ./cursor { Cursor }
 import ./quarry { SlabNumber }
-import ./slab { Heading, Print }
-import ./tracing { Tracing }
+import ./slab { Heading, Print, Species, Trail }
+import ./tracing { End, Tracing }
+
+// Why the player's last key did nothing.
+pub type Refusal =
+  | no_print
+  | taken(Species)
+  | not_in_a_trail
+  | own_trail
+  | empty_trail
+  | nothing_to_undo
+
+data Snapshot { tracing: Tracing, selected: Size }
 
 pub type Game {
   pub readonly number: SlabNumber,
   pub readonly tracing: Tracing,
   pub readonly cursor: Cursor,
+  // The place, in the order of arrival, of the animal that's being traced.
+  pub readonly selected: Size = 0,
+  pub readonly refusal: Refusal? = none,
+  past: List<Frozen<Snapshot>> = [],
 }
 
 pub fn Game.new(number: SlabNumber) -> Game {
@@ -15,8 +30,96 @@ pub fn Game.new(number: SlabNumber) -> Game {
   Game { number, cursor: Cursor.on(jumble, jumble.prints[0]), tracing: Tracing.new(jumble) }
 }
 
+pub fn Game.trail(self) -> read Trail { @tracing.trails[@selected] }
+
 pub fn Game.print_at_cursor(self) -> Print? { @cursor.print(@tracing.slab) }
 
-pub fn Game.move_cursor(edit self, heading: Heading) {
-  @cursor = @cursor.moved(@tracing.slab, heading)
+pub type Action =
+  | move(Heading)
+  // Selects the animal that's this many places later, going round at the ends.
+  | select_later(Int)
+  | link(End)
+  | unlink_last
+  | cut
+  | take_trail
+  // Moves the selected animal this many places later in the order of arrival.
+  | arrive_later(Int)
+  | undo
+
+pub fn Game.act(edit self, action: Action) {
+  before = Snapshot { tracing: @tracing, selected: @selected }
+  @refusal = none
+  @apply(action) catch refusal { @refusal = refusal }
+  if action is not :undo and @tracing != before.tracing { @past.push(Frozen.of(before)) }
+}
+
+fn Game.apply(edit self, action: Action) {
+  match action {
+    :move(heading) => @cursor = @cursor.moved(@tracing.slab, heading)
+    :select_later(places) => {
+      @selected = (@selected + places).floor_mod(@tracing.trails.size)
+      @go_to_trail_end()
+    }
+    :link(end) => @link(end)
+    :unlink_last => @unlink_last()
+    :cut => @cut()
+    :take_trail => @take_trail()
+    :arrive_later(places) => @arrive_at(@selected + places)
+    :undo => @undo()
+  }
+}
+
+fn Game.go_to_trail_end(edit self) {
+  if @trail().prints.last() is some(last) { @cursor = Cursor.on(@tracing.slab, last) }
+}
+
+fn Game.link(edit self, end: End) {
+  print = @print_at_cursor() else fail Refusal.no_print
+  if @tracing.owner(print) is some(owner) {
+    fail Refusal.taken(@tracing.trails[owner.place].animal.species)
+  }
+
+  _ = @tracing.link(@selected, end, print)
+}
+
+fn Game.unlink_last(edit self) {
+  size = @trail().prints.size
+  if size == 0 { fail Refusal.empty_trail }
+  @tracing.trim(@selected, 0, size - 1)
+  @go_to_trail_end()
+}
+
+fn Game.owner_at_cursor(self) -> tracing.Owner {
+  print = @print_at_cursor() else fail Refusal.no_print
+  @tracing.owner(print) else fail Refusal.not_in_a_trail
+}
+
+// Frees the print at the cursor and those after it. A trail's first print comes off alone, since it
+// may have just been linked there by mistake.
+fn Game.cut(edit self) {
+  owner = @owner_at_cursor()
+  if owner.at == 0 {
+    @tracing.trim(owner.place, 1, @tracing.trails[owner.place].prints.size)
+  } else {
+    @tracing.trim(owner.place, 0, owner.at)
+  }
+}
+
+fn Game.take_trail(edit self) {
+  owner = @owner_at_cursor()
+  if owner.place == @selected { fail Refusal.own_trail }
+  @tracing.swap_trails(@selected, owner.place)
+}
+
+fn Game.arrive_at(edit self, place: Int) {
+  if 0 <= place < @tracing.trails.size {
+    @tracing.swap_arrivals(@selected, place)
+    @selected = place
+  }
+}
+
+fn Game.undo(edit self) {
+  last = @past.pop() else fail Refusal.nothing_to_undo
+  @tracing = last.tracing
+  @selected = last.selected
 }

@@ -12,10 +12,20 @@ pub fn show(edit game: Game) {
 }
 
 fn read_keys(edit game: Game) {
-  if ui.is_pressed(:up) or is_typed('w') { game.move_cursor(:north) }
-  if ui.is_pressed(:left) or is_typed('a') { game.move_cursor(:west) }
-  if ui.is_pressed(:down) or is_typed('s') { game.move_cursor(:south) }
-  if ui.is_pressed(:right) or is_typed('d') { game.move_cursor(:east) }
+  if ui.is_pressed(:up) or is_typed('w') { game.act(:move(:north)) }
+  if ui.is_pressed(:left) or is_typed('a') { game.act(:move(:west)) }
+  if ui.is_pressed(:down) or is_typed('s') { game.act(:move(:south)) }
+  if ui.is_pressed(:right) or is_typed('d') { game.act(:move(:east)) }
+  if ui.is_pressed(:tab) { game.act(:select_later(1)) }
+  if ui.is_pressed(:tab, mods: :shift) { game.act(:select_later(-1)) }
+  if is_typed(' ') or ui.is_pressed(:enter) { game.act(:link(:last)) }
+  if is_typed('b') { game.act(:link(:first)) }
+  if ui.is_pressed(:backspace) { game.act(:unlink_last) }
+  if is_typed('x') { game.act(:cut) }
+  if is_typed('t') { game.act(:take_trail) }
+  if is_typed('[') { game.act(:arrive_later(-1)) }
+  if is_typed(']') { game.act(:arrive_later(1)) }
+  if is_typed('u') { game.act(:undo) }
   if is_typed('q') { ui.quit() }
 }
 

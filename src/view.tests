@@ -35,3 +35,10 @@ test "a screen of any size can be drawn, and one that's too small says so" (colu
   player.session.resize((Int(columns), Int(rows)))
   expect player.press("").text().contains("Footprints") == (columns >= 80 and rows >= 24)
 }
+
+test "Tab and Shift-Tab choose an animal, and the brackets move it" {
+  var player = Player.new(1)
+  last = player.game.tracing.trails[2].animal
+  _ = player.press("\t\x1b[Z\x1b[Z[[]")
+  expect player.game.selected == 1 and player.game.trail().animal == last
+}
