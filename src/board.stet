@@ -5,6 +5,7 @@ import ./game { Game }
 import ./layout { Layout }
 import ./palette
 import ./slab { Heading, Print, Shape, Slab, Spot }
+import ./threads
 
 // The edges of the rock are these patterns, repeated.
 const top_edge = "▄▄▆██▆▄▄▄▂▂▄▄▆▆█████▆▄▂▄▄▆██▆▆▄"
@@ -37,19 +38,38 @@ pub fn glyph(print: Print, tag: Str) -> Text {
 }
 
 pub fn draw(edit frame: Frame, at: Layout, game: Game) {
-  jumble = game.tracing.slab
   draw_rock(edit frame, at)
-  for print in jumble.prints {
-    draw_print(edit frame, at, jumble, print, " ", palette.on_mud(palette.bone))
+
+  // The selected trail goes last, so that no other hides it.
+  for trail in game.tracing.trails + [game.trail()] {
+    threads.draw(edit frame, at, trail.animal.species, trail.prints)
   }
 
-  style = Style { ..palette.on_mud(palette.bone), reverse: true }
-  if game.print_at_cursor() is some(print) {
-    draw_print(edit frame, at, jumble, print, " ", style)
-  } else {
-    (column, row) = at.cell(game.cursor.spot)
-    frame.put(column - 1, row, " · ", style)
+  for print in game.tracing.slab.prints {
+    (tag, style) = appearance(game, print)
+    is_at_cursor = game.print_at_cursor() == print
+    draw_print(edit frame, at, game.tracing.slab, print, tag, Style {
+      ..style,
+      reverse: is_at_cursor,
+    })
   }
+
+  if game.print_at_cursor() is none {
+    (column, row) = at.cell(game.cursor.spot)
+    frame.put(column - 1, row, " · ", Style { ..palette.on_mud(palette.bone), reverse: true })
+  }
+}
+
+// A linked print has its animal's initial, which is a capital at the end of the trail.
+fn appearance(game: Game, print: Print) -> (Text, Style) {
+  owner = game.tracing.owner(print) else return (" ", palette.on_mud(palette.bone))
+  trail = game.tracing.trails[owner.place]
+  species = trail.animal.species
+  word = if owner.at == trail.prints.size - 1 { species.title } else { species.name }
+  (
+    word.first_bytes(1),
+    Style { ..palette.on_mud(palette.coat(species)), bold: owner.place == game.selected },
+  )
 }
 
 pub fn draw_rock(edit frame: Frame, at: Layout) {

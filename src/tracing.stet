@@ -41,7 +41,8 @@ pub fn Tracing.owner(self, print: Print) -> Owner? {
 
 // Adds a print at one end of a trail. Returns false if a trail has it already.
 pub fn Tracing.link(edit self, place: Size, end: End, print: Print) -> Bool {
-  require place < @trails.size and @slab.prints.has(print)
+  require place < @trails.size
+  proved require @slab.prints.has(print)
   claim result == ((old self).owner(print) is none)
   claim if not result { self == old self }
   claim if result {

@@ -1,10 +1,12 @@
 // What the screen shows, and what each key does.
 import extra/term_ui as ui
-import extra/tui { Frame }
+import extra/tui { Frame, Style }
 import ./board
+import ./field_notes
 import ./game { Game }
 import ./layout { Layout }
 import ./palette
+import ./wording
 
 pub fn show(edit game: Game) {
   read_keys(edit game)
@@ -42,4 +44,32 @@ fn draw(edit frame: Frame, game: Game) {
   frame.put(at.left + 1, at.top, "Footprints in the Slab", palette.strong)
   frame.put(at.left + 25, at.top, "No. {game.number}", palette.muted)
   board.draw(edit frame, at, game)
+  field_notes.draw(edit frame, at, game.tracing.trails, game.selected)
+  if game.refusal is some(reason) {
+    draw_message(edit frame, at, wording.refusal(reason), palette.warning)
+  } else {
+    draw_message(edit frame, at, wording.cursor(game), palette.plain)
+  }
+
+  draw_keys(edit frame, at, [
+    ("Space", "link"),
+    ("Bksp", "unlink"),
+    ("Tab", "animal"),
+    ("[ ]", "order"),
+    ("q", "quit"),
+  ])
+}
+
+fn draw_message(edit frame: Frame, at: Layout, text: Str, style: Style) {
+  for row, runs in tui.wrap([tui.Run { text, style }], at.width() - 2) {
+    frame.put_row(at.left + 1, at.message_top() + row, runs)
+  }
+}
+
+fn draw_keys(edit frame: Frame, at: Layout, keys: [(Str, Str)]) {
+  frame.put(at.left + 1, at.keys_top(), "", palette.plain)
+  for (key, meaning) in keys {
+    frame.append(key, palette.strong)
+    frame.append(" {meaning}   ", palette.muted)
+  }
 }

@@ -1,5 +1,8 @@
 // A Session runs the view with no terminal.
+import ./cursor
 import ./quarry { SlabNumber }
+import ./slab
+import ./solver
 
 type Player { game: Game, session: ui.Session }
 
@@ -11,6 +14,33 @@ fn Player.new(number: SlabNumber) -> Player {
 fn Player.press(edit self, keys: Str) -> Frame {
   @session.send_keys(keys)
   @session.render((edit provider) => with ui.View = edit provider { show(edit @game) })
+}
+
+// Walks the cursor to a print, by keys.
+fn Player.go_to(edit self, print: slab.Print) -> Frame {
+  target = cursor.Cursor.on(@game.tracing.slab, print)
+  while @game.cursor.spot.column < target.spot.column { _ = @press("d") }
+  while @game.cursor.spot.column > target.spot.column { _ = @press("a") }
+  while @game.cursor != target {
+    is_above =
+      (@game.cursor.spot.row, @game.cursor.is_beneath) < (target.spot.row, target.is_beneath)
+    _ = @press(if is_above { "s" } else { "w" })
+  }
+
+  @press("")
+}
+
+fn Player.truth(self) -> List<slab.Trail> { solver.explanations(@game.tracing.slab)[0] }
+
+// Selects a trail's animal, and links the first prints of that trail.
+fn Player.trace(edit self, trail: slab.Trail, count: Size) -> Frame {
+  while @game.trail().animal != trail.animal { _ = @press("\t") }
+  for print in trail.prints[..count] {
+    _ = @go_to(print)
+    _ = @press(" ")
+  }
+
+  @press("")
 }
 
 test "every print is on the screen, even one that's covered" {
@@ -41,4 +71,24 @@ test "Tab and Shift-Tab choose an animal, and the brackets move it" {
   last = player.game.tracing.trails[2].animal
   _ = player.press("\t\x1b[Z\x1b[Z[[]")
   expect player.game.selected == 1 and player.game.trail().animal == last
+}
+
+test "a card counts its trail's prints, and is checked when the trail is whole" {
+  var player = Player.new(1)
+  trail = player.truth()[0]
+  size = trail.prints.size
+  expect not player.trace(trail, size - 1).text().contains("✓")
+  _ = player.go_to(trail.prints[size - 1])
+  expect player.press(" ").text().contains("{size}/{size} ✓")
+  expect player.press(" ").text().contains("That print is in {wording.name(trail)}'s trail.")
+}
+
+test "the step to the print at the cursor is measured, and goes on the card once it's linked" {
+  var player = Player.new(4)
+  trail = player.truth()[0]
+  sign =
+    wording.step_sign(slab.step_between(trail.prints[0], trail.prints[1]) else panic("it's a step"))
+  expect player.trace(trail, 1).text().contains("gait  ?? ??")
+  expect player.go_to(trail.prints[1]).text().contains("last print, it's {sign} (")
+  expect player.press(" ").text().contains("yours {sign}")
 }
