@@ -15,7 +15,7 @@ pub type Conflict =
   | under_own_print
 
 // What each conflict says about the print at this position.
-spec fn is_true(conflict: Conflict, animal: Animal, prints: [Print], at: Int) -> Bool {
+pub spec fn is_true(conflict: Conflict, animal: Animal, prints: [Print], at: Int) -> Bool {
   0 <= at < prints.size and match conflict {
     :wrong_shape => prints[at].shape != animal.species.shape
     :same_foot => at > 0 and prints[at].foot == prints[at - 1].foot

@@ -1,0 +1,91 @@
+// Hints. They go by the rules and the player's own trails, and never see the answer.
+import ./conflicts { Conflict }
+import ./order { Misplaced }
+import ./slab { Print, Trail }
+import ./tracing { Tracing }
+
+// Why a link is ruled out. The order in which the animals happen to be listed is never a reason,
+// since the player can change that.
+pub type Objection = in_trail(Conflict) | circle(List<Size>)
+
+// Judges the link onto the last print of the trail at this place.
+pub fn objection(trails: [Trail], place: Size) -> Objection? {
+  require place < trails.size and trails[place].prints.size > 0
+  claim match result {
+    some(:in_trail(conflict)) => conflicts.is_true(
+      conflict,
+      trails[place].animal,
+      trails[place].prints,
+      trails[place].prints.size - 1,
+    )
+    some(:circle(places)) => order.is_circle(trails, places) and places[0] == place
+    none => true
+  }
+
+  trail = trails[place]
+  if conflicts.conflict_at(trail.animal, trail.prints, trail.prints.size - 1) is some(conflict) {
+    return :in_trail(conflict)
+  }
+
+  :circle(try order.circle_from(trails, place))
+}
+
+pub data RuledOut { print: Print, objection: Objection }
+
+// Returns the free prints that can't come next in the trail at this place.
+pub fn ruled_out(account: Tracing, place: Size) -> List<RuledOut> {
+  require place < account.trails.size
+
+  var found = List<RuledOut>()
+  for print in account.slab.prints {
+    if account.owner(print) is not none { continue }
+    var trails = copy account.trails
+    trails[place].prints.push(print)
+    if objection(trails, place) is some(reason) {
+      found.push(RuledOut { print, objection: reason })
+    }
+  }
+
+  found
+}
+
+pub type Hint =
+  // Something is wrong with the trails as they stand.
+  | bad_print(place: Size, at: Size, conflict: Conflict)
+  | circle(List<Size>)
+  | too_long(place: Size)
+  | misplaced(Misplaced)
+  // Nothing was found wrong, so these are about the selected trail.
+  | not_begun
+  | next_print(List<RuledOut>)
+  | finished
+
+pub fn hint(account: Tracing, selected: Size) -> Hint {
+  require selected < account.trails.size
+
+  if fault(account.trails) is some(found) { return found }
+  trail = account.trails[selected]
+  if trail.prints.is_empty() { return :not_begun }
+  if trail.prints.size < trail.animal.print_count {
+    return :next_print(ruled_out(account, selected))
+  }
+
+  if order.misplaced(account.trails) is some(pair) { :misplaced(pair) } else { :finished }
+}
+
+// Returns something wrong with the trails that no order of arrival would mend.
+fn fault(trails: [Trail]) -> Hint? {
+  for place, trail in trails {
+    if conflicts.first_conflict(trail.animal, trail.prints) is some((at, conflict)) {
+      return :bad_print(place, at, conflict)
+    }
+
+    if trail.prints.size > trail.animal.print_count { return :too_long(place) }
+  }
+
+  for place in 0..trails.size {
+    if order.circle_from(trails, place) is some(places) { return :circle(places) }
+  }
+
+  none
+}
