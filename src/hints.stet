@@ -32,16 +32,29 @@ pub fn objection(trails: [Trail], place: Size) -> Objection? {
 
 pub data RuledOut { print: Print, objection: Objection }
 
+// Returns the trails as they would be with one more link.
+fn with_link(trails: [Trail], place: Size, print: Print) -> List<Trail> {
+  require place < trails.size
+  claim result.size == trails.size and result[place].prints == trails[place].prints + [print]
+  claim result[place].animal == trails[place].animal
+  claim every other in 0..trails.size { other == place or result[other] == trails[other] }
+
+  var linked = copy trails
+  linked[place].prints.push(print)
+  linked
+}
+
 // Returns the free prints that can't come next in the trail at this place.
 pub fn ruled_out(account: Tracing, place: Size) -> List<RuledOut> {
   require place < account.trails.size
+  claim every out in result {
+    objection(with_link(account.trails, place, out.print), place) == some(out.objection)
+  }
 
   var found = List<RuledOut>()
   for print in account.slab.prints {
     if account.owner(print) is not none { continue }
-    var trails = copy account.trails
-    trails[place].prints.push(print)
-    if objection(trails, place) is some(reason) {
+    if objection(with_link(account.trails, place, print), place) is some(reason) {
       found.push(RuledOut { print, objection: reason })
     }
   }

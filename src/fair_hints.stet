@@ -1,0 +1,88 @@
+// The proof that no hint rules out a right link. The program doesn't run any of this.
+import ./hints
+import ./order
+import ./rules
+import ./slab { Animal, Print, Trail }
+
+// `piece` is a run of `whole` that begins at `start`.
+spec fn is_piece(piece: [Print], whole: [Print], start: Int) -> Bool {
+  0 <= start <= whole.size - piece.size
+    and every at in 0..piece.size { piece[at] == whole[start + at] }
+}
+
+// Each of the player's trails is a run of the same animal's true trail. `places` says where that
+// animal really comes in the order of arrival, and `starts` where the run begins.
+spec fn is_right_so_far(trails: [Trail], truth: [Trail], places: [Size], starts: [Size]) -> Bool {
+  places.size == trails.size
+    and starts.size == trails.size
+    and (every a in 0..trails.size {
+      places[a] < truth.size
+        and trails[a].animal == truth[places[a]].animal
+        and is_piece(trails[a].prints, truth[places[a]].prints, starts[a])
+    })
+    and every a in 0..trails.size {
+      every b in 0..trails.size { a == b or places[a] != places[b] }
+    }
+}
+
+// `trails` has the link that's being judged, at the end of the trail at `place`.
+pub proof fn right_link_is_never_ruled_out(
+  trails: [Trail],
+  place: Size,
+  prints: [Print],
+  truth: [Trail],
+  places: [Size],
+  starts: [Size],
+) {
+  require place < trails.size and trails[place].prints.size > 0
+  require rules.explains(truth, prints) and is_right_so_far(trails, truth, places, starts)
+  claim hints.objection(trails, place) is none
+
+  piece_can_be_walked(
+    trails[place].animal,
+    trails[place].prints,
+    truth[places[place]].prints,
+    starts[place],
+  )
+  if order.circle_from(trails, place) is some(circle) {
+    chain_goes_back_in_time(trails, truth, places, starts, circle, circle.size - 1)
+  }
+}
+
+proof fn piece_can_be_walked(animal: Animal, piece: [Print], whole: [Print], start: Size) {
+  require rules.could_walk(animal, whole) and is_piece(piece, whole, start)
+  claim rules.could_walk(animal, piece)
+
+  gait = animal.gait
+  prove every at in 1..piece.size {
+    rules.step_onto(piece, at) == rules.step_onto(whole, start + at)
+  }
+
+  prove every phase in 0..gait.size {
+    if rules.agrees_with_notes(gait, phase, whole, whole.size) {
+      rules.agrees_with_notes(gait, (phase + start).floor_mod(gait.size), piece, piece.size)
+    }
+  } by {
+    cases gait.size
+  }
+}
+
+// Each animal along a chain really arrived before the one that treads on it.
+proof fn chain_goes_back_in_time(
+  trails: [Trail],
+  truth: [Trail],
+  places: [Size],
+  starts: [Size],
+  chain: [Size],
+  at: Size,
+) {
+  require rules.is_in_order(truth) and is_right_so_far(trails, truth, places, starts)
+  require order.is_chain(trails, chain) and 1 <= at < chain.size
+  claim places[chain[at]] < places[chain[0]]
+
+  prove rules.treads_on(truth[places[chain[at - 1]]], truth[places[chain[at]]])
+
+  if at > 1 {
+    chain_goes_back_in_time(trails, truth, places, starts, chain, at - 1)
+  }
+}
