@@ -1,5 +1,7 @@
 // The state of the game, and what the player can do to it. It knows nothing about the screen.
 import ./cursor { Cursor }
+import ./hints { Hint }
+import ./order
 import ./quarry { SlabNumber }
 import ./slab { Heading, Print, Species, Trail }
 import ./tracing { End, Tracing }
@@ -22,6 +24,8 @@ pub type Game {
   // The place, in the order of arrival, of the animal that's being traced.
   pub readonly selected: Size = 0,
   pub readonly refusal: Refusal? = none,
+  // A hint stays while the cursor moves, so that the player can look around.
+  pub readonly hint: Hint? = none,
   past: List<Frozen<Snapshot>> = [],
 }
 
@@ -45,10 +49,12 @@ pub type Action =
   // Moves the selected animal this many places later in the order of arrival.
   | arrive_later(Int)
   | undo
+  | hint
 
 pub fn Game.act(edit self, action: Action) {
   before = Snapshot { tracing: @tracing, selected: @selected }
   @refusal = none
+  if action is not :move(_) { @hint = none }
   @apply(action) catch refusal { @refusal = refusal }
   if action is not :undo and @tracing != before.tracing { @past.push(Frozen.of(before)) }
 }
@@ -66,6 +72,7 @@ fn Game.apply(edit self, action: Action) {
     :take_trail => @take_trail()
     :arrive_later(places) => @arrive_at(@selected + places)
     :undo => @undo()
+    :hint => @give_hint()
   }
 }
 
@@ -122,4 +129,26 @@ fn Game.undo(edit self) {
   last = @past.pop() else fail Refusal.nothing_to_undo
   @tracing = last.tracing
   @selected = last.selected
+}
+
+// If the hint is about one print, the cursor goes there.
+fn Game.give_hint(edit self) {
+  hint = hints.hint(@tracing, @selected)
+  trails = @tracing.trails
+  subject: Print? = match hint {
+    :bad_print(place, at, _) => trails[place].prints[at]
+    :circle(places) => order.stamp(trails[places[0]], trails[places[1]])
+    :too_long(place) => trails[place].prints.last()
+    :misplaced(pair) => pair.top
+    :not_begun | :next_print(_) | :finished => none
+  }
+
+  if subject is some(print) { @cursor = Cursor.on(@tracing.slab, print) }
+  @hint = hint
+}
+
+// Why the hint that's showing has crossed out this print, if it has.
+pub fn Game.objection_to(self, print: Print) -> hints.Objection? {
+  some(:next_print(crossed)) = @hint else return none
+  crossed.first_where(out => out.print == print)?.objection
 }

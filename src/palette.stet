@@ -9,11 +9,13 @@ pub const pit: Color = :rgb(36, 28, 22)
 pub const grit: Color = :rgb(116, 96, 76)
 pub const bone: Color = :rgb(240, 228, 204)
 pub const dust: Color = :rgb(164, 150, 130)
+pub const amber: Color = :rgb(255, 205, 120)
 pub const alarm: Color = :rgb(255, 125, 115)
 
 pub const plain = Style { color: bone, background: night }
 pub const strong = Style { ..plain, bold: true }
 pub const muted = Style { ..plain, color: dust }
+pub const advice = Style { ..plain, color: amber }
 pub const warning = Style { ..plain, color: alarm }
 
 pub fn on_mud(color: Color) -> Style { Style { color, background: mud } }

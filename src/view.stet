@@ -28,6 +28,7 @@ fn read_keys(edit game: Game) {
   if is_typed('[') { game.act(:arrive_later(-1)) }
   if is_typed(']') { game.act(:arrive_later(1)) }
   if is_typed('u') { game.act(:undo) }
+  if is_typed('h') { game.act(:hint) }
   if is_typed('q') { ui.quit() }
 }
 
@@ -47,6 +48,8 @@ fn draw(edit frame: Frame, game: Game) {
   field_notes.draw(edit frame, at, game.tracing.trails, game.selected)
   if game.refusal is some(reason) {
     draw_message(edit frame, at, wording.refusal(reason), palette.warning)
+  } else if game.hint is some(hint) {
+    draw_message(edit frame, at, wording.hint(game, hint), palette.advice)
   } else {
     draw_message(edit frame, at, wording.cursor(game), palette.plain)
   }
@@ -56,6 +59,7 @@ fn draw(edit frame: Frame, game: Game) {
     ("Bksp", "unlink"),
     ("Tab", "animal"),
     ("[ ]", "order"),
+    ("h", "hint"),
     ("q", "quit"),
   ])
 }

@@ -92,3 +92,34 @@ test "the step to the print at the cursor is measured, and goes on the card once
   expect player.go_to(trail.prints[1]).text().contains("last print, it's {sign} (")
   expect player.press(" ").text().contains("yours {sign}")
 }
+
+fn message(frame: Frame) -> Text {
+  frame.text().lines()[21..23].map(line => line.trim()).join(" ").trim()
+}
+
+test "a hint crosses out prints, and each one states its conflict" {
+  var player = Player.new(each(1, 4, 7))
+  trail = player.truth()[1]
+  _ = player.trace(trail, 2)
+  expect message(player.press("h")).contains("could come next for {wording.name(trail)}")
+  crossed =
+    player.game.tracing.slab.prints.filter(print => player.game.objection_to(print) is not none)
+  expect crossed.size > 12 and not crossed.has(trail.prints[2])
+  expect player.press("").text().lines()[..21].join("").count("×") == crossed.size
+  for print in crossed {
+    (topic, _) = message(player.go_to(print)).cut(':')
+    expect topic == "Foot" or topic == "Stride" or topic == "Order"
+  }
+
+  expect not player.press("\t").text().contains("×")
+}
+
+test "a hint takes the cursor to a wrong link, where x undoes it" {
+  var player = Player.new(1)
+  trail = player.truth()[0]
+  _ = player.trace(trail, 2)
+  _ = player.go_to(trail.prints[3])
+  expect message(player.press(" wwaah")).starts_with("Foot: that makes two")
+  _ = player.press("x")
+  expect player.game.trail().prints == trail.prints[..2]
+}

@@ -1,5 +1,7 @@
 // What the game says to the player.
+import ./conflicts { Conflict }
 import ./game { Game, Refusal }
+import ./hints { Hint, Objection, RuledOut }
 import ./slab { Print, Step, Trail, Turn, step_between }
 
 table turn_words(turn: Turn) -> (Str, Str) {
@@ -57,4 +59,79 @@ fn print_words(game: Game, print: Print) -> Text {
   }
 
   "A {print.foot.name} foot with {print.shape.name}{layer}."
+}
+
+table Topic | title: Str {
+  foot      | "Foot"
+  stride    | "Stride"
+  order     | "Order"
+}
+
+fn topic(objection: Objection) -> Topic {
+  match objection {
+    :in_trail(:wrong_shape | :same_foot) => :foot
+    :in_trail(:no_step | :breaks_repeat(_, _) | :off_notes(_)) => :stride
+    :in_trail(:under_own_print) | :circle(_) => :order
+  }
+}
+
+// States an objection to a print in the trail at this place.
+fn objection_words(objection: Objection, trails: [Trail], place: Size, print: Print) -> Text {
+  reason = match objection {
+    :in_trail(conflict) => conflict_words(conflict, trails[place], print)
+    :circle(places) => circle_words(trails, places)
+  }
+
+  "{topic(objection).title}: {reason}"
+}
+
+fn conflict_words(conflict: Conflict, trail: Trail, print: Print) -> Text {
+  who = name(trail)
+  match conflict {
+    :wrong_shape =>
+      "{who} has {trail.animal.species.shape.name}, and this print has {print.shape.name}."
+    :same_foot => "that makes two {print.foot.name} feet in a row for {who}."
+    :no_step =>
+      "this print isn't 1 to 3 spots from {who}'s previous one, pointing straight away from it."
+    :breaks_repeat(taken, earlier) => "{who} repeats every {trail.animal.gait.size} steps, so this one has to be {step_words(earlier)}, and not {step_words(taken)}."
+    :off_notes(taken) => "{who}'s gait doesn't have {step_words(taken)} at this point in the trail."
+    :under_own_print => "this print lies beneath one that {who} had already made."
+  }
+}
+
+fn circle_words(trails: [Trail], places: [Size]) -> Text {
+  names = places.map(place => name(trails[place]))
+  "{names[0]} treads on {names[1..].join(", who treads on ")}, so none can be first."
+}
+
+pub fn hint(game: Game, given: Hint) -> Text {
+  trails = game.tracing.trails
+  who = name(game.trail())
+  match given {
+    :bad_print(place, at, conflict) =>
+      objection_words(:in_trail(conflict), trails, place, trails[place].prints[at])
+    :circle(places) => "{Topic.order.title}: {circle_words(trails, places)}"
+    :too_long(place) => "{name(trails[place])} left only {trails[place].animal.print_count} prints, and its trail has {trails[place].prints.size}."
+    :misplaced(pair) => "{Topic.order.title}: {name(trails[pair.earlier])} treads on {name(trails[pair.later])}'s print here, so it arrived later. Choose an animal with Tab, and move it with [ and ]."
+    :not_begun => "{who} walked in over an edge. Begin its trail on a print with {game.trail().animal.species.shape.name}, and then ask again."
+    :finished => "{who}'s trail has all its prints, and no conflict. Press Tab for another animal."
+    :next_print(crossed) => next_print_words(game, crossed)
+  }
+}
+
+fn next_print_words(game: Game, crossed: [RuledOut]) -> Text {
+  if game.print_at_cursor() is some(print) and game.objection_to(print) is some(objection) {
+    return objection_words(objection, game.tracing.trails, game.selected, print)
+  }
+
+  who = name(game.trail())
+  open = game.tracing.slab.prints.size - game.tracing.linked_count() - crossed.size
+  if open == 0 {
+    return "No free print can come next: each × states its conflict. Does {who}'s trail begin earlier (b), stray, or go on through a print of another trail?"
+  }
+
+  counts = Topic.all.map(
+    each_topic => "{crossed.count(out => topic(out.objection) == each_topic)} for {each_topic.name}"
+  )
+  "{open.with_noun("print", "prints")} could come next for {who}. Move onto an × to read its conflict.\nRuled out: {counts.join(", ")}."
 }

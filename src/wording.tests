@@ -1,0 +1,36 @@
+import extra/tui
+import ./samples { crossroads, step }
+import ./slab { Animal, Species }
+
+fn words(objection: Objection) -> Text {
+  trails = crossroads()
+  objection_words(objection, trails, 1, trails[0].prints[0])
+}
+
+test "every objection names its conflict: foot, stride or order" {
+  expect words(:in_trail(:wrong_shape)) == "Foot: Mudpup has pads, and this print has claws."
+  expect words(:in_trail(:same_foot)) == "Foot: that makes two left feet in a row for Mudpup."
+  expect words(:in_trail(:no_step))
+    .starts_with("Stride: this print isn't 1 to 3 spots from Mudpup's")
+  expect words(:in_trail(:breaks_repeat(step(-2, 1), step(1, 3))))
+    == "Stride: Mudpup repeats every 2 steps, so this one has to be ›3 (veer right, 3 spots), and not «1 (sharp left, 1 spot)."
+  expect words(:in_trail(:off_notes(step(0, 2))))
+    == "Stride: Mudpup's gait doesn't have ^2 (straight on, 2 spots) at this point in the trail."
+  expect words(:in_trail(:under_own_print))
+    == "Order: this print lies beneath one that Mudpup had already made."
+  expect words(:circle([1, 0, 2, 1]))
+    == "Order: Mudpup treads on Dasher, who treads on Tallneck, who treads on Mudpup, so none can be first."
+}
+
+test "the longest objections fit in the two rows for messages" {
+  trails = Species.all.map(species => Trail {
+    animal: Animal { species, gait: [none, none], print_count: 7 },
+  })
+
+  longest = each(
+    Objection.circle([1, 2, 3, 4, 5, 1]),
+    Objection.in_trail(:breaks_repeat(step(3, 3), step(3, 2))),
+  )
+  text = objection_words(longest, trails, 1, crossroads()[0].prints[0])
+  expect tui.wrap([tui.Run { text }], 78).size <= 2
+}
