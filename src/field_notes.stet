@@ -1,9 +1,10 @@
 // Draws a card for each animal beside the slab, in order of arrival.
 import extra/tui { Frame, Style }
 import ./board
+import ./dance { Pose }
 import ./layout { Layout }
 import ./palette
-import ./slab { Trail, step_between }
+import ./slab { Step, Trail, step_between }
 import ./tracing
 import ./wording
 
@@ -21,8 +22,28 @@ pub fn draw(edit frame: Frame, at: Layout, trails: [Trail], selected: Size) {
   frame.put(left, at.message_top() - 2, "and then 1, 2 or 3 spots", palette.muted)
 }
 
+// Shows each animal's whole gait, and marks the step that it has just danced.
+pub fn draw_dancers(edit frame: Frame, at: Layout, trails: [Trail], poses: [Pose]) {
+  left = at.notes_left()
+  frame.put(left, at.slab_top(), "In order of arrival", palette.muted)
+  for place, trail in trails {
+    top = card_top(at, place, trails.size)
+    coat = Style { ..palette.plain, color: palette.coat(trail.animal.species) }
+    frame.put(left + 2, top, "{place + 1} {wording.name(trail)}", Style { ..coat, bold: true })
+
+    size = trail.animal.gait.size
+    for index, step in measured_steps(trail).first_items(size) {
+      is_current = poses[place] is :step(landed) and landed > 0 and (landed - 1) % size == index
+      frame.put(left + 4 + 3 * index, top + 1, signs([step], "--"), Style {
+        ..coat,
+        reverse: is_current,
+      })
+    }
+  }
+}
+
 // There's a blank row between cards if there's room.
-pub fn card_top(at: Layout, place: Size, count: Size) -> Int {
+fn card_top(at: Layout, place: Size, count: Size) -> Int {
   height = if 4 * count + 4 <= at.slab_height() { 4 } else { 3 }
   at.slab_top() + 1 + place * height
 }
@@ -43,10 +64,7 @@ fn draw_card(edit frame: Frame, left: Int, top: Int, place: Size, trail: Trail, 
   frame.put(left + 4, top + 1, "gait  ", palette.muted)
   frame.append(signs(animal.gait, "??"), coat)
   if trail.prints.size > 1 {
-    steps = List.filled_by(
-      trail.prints.size - 1,
-      at => step_between(trail.prints[at], trail.prints[at + 1]),
-    )
+    steps = measured_steps(trail)
     frame.put(
       left + 4,
       top + 2,
@@ -57,7 +75,11 @@ fn draw_card(edit frame: Frame, left: Int, top: Int, place: Size, trail: Trail, 
   }
 }
 
-fn signs(steps: [slab.Step?], missing: Str) -> Text {
+fn measured_steps(trail: Trail) -> List<Step?> {
+  List.filled_by(trail.prints.size - 1, at => step_between(trail.prints[at], trail.prints[at + 1]))
+}
+
+fn signs(steps: [Step?], missing: Str) -> Text {
   steps
     .map(step => if step is some(known) { wording.step_sign(known) } else { "{missing}" })
     .join(" ")

@@ -26,6 +26,8 @@ pub type Game {
   pub readonly refusal: Refusal? = none,
   // A hint stays while the cursor moves, so that the player can look around.
   pub readonly hint: Hint? = none,
+  // How long the dance has been going. It only counts while the slab is explained.
+  pub dance_ticks: Size = 0,
   past: List<Frozen<Snapshot>> = [],
 }
 
@@ -54,6 +56,7 @@ pub type Action =
 pub fn Game.act(edit self, action: Action) {
   before = Snapshot { tracing: @tracing, selected: @selected }
   @refusal = none
+  @dance_ticks = 0
   if action is not :move(_) { @hint = none }
   @apply(action) catch refusal { @refusal = refusal }
   if action is not :undo and @tracing != before.tracing { @past.push(Frozen.of(before)) }

@@ -6,10 +6,13 @@ import ./field_notes
 import ./game { Game }
 import ./layout { Layout }
 import ./palette
+import ./stage
 import ./wording
 
 pub fn show(edit game: Game) {
-  read_keys(edit game)
+  if game.tracing.is_explained() { run_dance(edit game) } else { read_keys(edit game) }
+  if is_typed('u') { game.act(:undo) }
+  if is_typed('q') { ui.quit() }
   ui.canvas((edit frame) => draw(edit frame, game))
 }
 
@@ -27,9 +30,12 @@ fn read_keys(edit game: Game) {
   if is_typed('t') { game.act(:take_trail) }
   if is_typed('[') { game.act(:arrive_later(-1)) }
   if is_typed(']') { game.act(:arrive_later(1)) }
-  if is_typed('u') { game.act(:undo) }
   if is_typed('h') { game.act(:hint) }
-  if is_typed('q') { ui.quit() }
+}
+
+fn run_dance(edit game: Game) {
+  if ui.every("dance", stage.tick) { game.dance_ticks += 1 }
+  if is_typed('r') { game.dance_ticks = 0 }
 }
 
 fn is_typed(key: Char) -> Bool { ui.is_pressed(:char(key)) }
@@ -44,12 +50,28 @@ fn draw(edit frame: Frame, game: Game) {
 
   frame.put(at.left + 1, at.top, "Footprints in the Slab", palette.strong)
   frame.put(at.left + 25, at.top, "No. {game.number}", palette.muted)
+  if game.tracing.is_explained() {
+    draw_dance(edit frame, at, game)
+  } else {
+    draw_puzzle(edit frame, at, game)
+  }
+}
+
+fn draw_dance(edit frame: Frame, at: Layout, game: Game) {
+  figure = stage.draw(edit frame, at, game.tracing, game.dance_ticks)
+  draw_message(edit frame, at, wording.caption(figure), palette.strong)
+  draw_keys(edit frame, at, [("r", "from the top"), ("u", "back to the slab"), ("q", "quit")])
+}
+
+fn draw_puzzle(edit frame: Frame, at: Layout, game: Game) {
   board.draw(edit frame, at, game)
   field_notes.draw(edit frame, at, game.tracing.trails, game.selected)
   if game.refusal is some(reason) {
     draw_message(edit frame, at, wording.refusal(reason), palette.warning)
   } else if game.hint is some(hint) {
     draw_message(edit frame, at, wording.hint(game, hint), palette.advice)
+  } else if game.tracing.has_every_print() {
+    draw_message(edit frame, at, wording.not_explained, palette.advice)
   } else {
     draw_message(edit frame, at, wording.cursor(game), palette.plain)
   }

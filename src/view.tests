@@ -1,5 +1,6 @@
 // A Session runs the view with no terminal.
 import ./cursor
+import ./dance
 import ./quarry { SlabNumber }
 import ./slab
 import ./solver
@@ -122,4 +123,56 @@ test "a hint takes the cursor to a wrong link, where x undoes it" {
   expect message(player.press(" wwaah")).starts_with("Foot: that makes two")
   _ = player.press("x")
   expect player.game.trail().prints == trail.prints[..2]
+}
+
+fn Player.trace_all(edit self) -> Frame {
+  for trail in @truth() { _ = @trace(trail, trail.prints.size) }
+  @press("")
+}
+
+// Traces every trail, and then sorts the animals.
+fn Player.solve(edit self) -> Frame {
+  _ = @trace_all()
+  for place, trail in @truth() {
+    if @game.tracing.trails[place].animal == trail.animal { continue }
+    while @game.trail().animal != trail.animal { _ = @press("\t") }
+    while @game.selected > place { _ = @press("[") }
+  }
+
+  @press("")
+}
+
+fn Player.watch(edit self, ticks: Int) -> Frame {
+  for _ in 0..ticks {
+    @session.advance(stage.tick)
+    _ = @press("")
+  }
+
+  @press("")
+}
+
+test "the right trails in the wrong order don't start the dance" {
+  var player = Player.new(1)
+  expect message(player.trace_all()).contains("isn't explained yet")
+  expect message(player.press("h")).starts_with("Order: ")
+}
+
+test "a slab can be solved by keys, and the dance goes through its figures and round again" {
+  var player = Player.new(each(1, 2, 3, 4, 7)), captions = List<Text>()
+  opening = player.solve()
+  beats = dance.choreograph(player.game.tracing.trails).size
+  for _ in 0..beats { captions.push(message(player.watch(stage.ticks_per_beat))) }
+  captions.dedup()
+  expect captions == [dance.Figure.arrivals, :together, :curtain_call, :arrivals].map(
+    figure => "{wording.caption(figure)}"
+  )
+  expect player.press("").runs() == opening.runs()
+}
+
+test "the dance can be restarted, or left by undoing the last move" {
+  var player = Player.new(1)
+  opening = player.solve()
+  expect player.watch(30).runs() != opening.runs()
+  expect player.press(" x[r").runs() == opening.runs()
+  expect message(player.press("u")).contains("isn't explained yet")
 }

@@ -1,5 +1,6 @@
 // What the game says to the player.
 import ./conflicts { Conflict }
+import ./dance { Figure }
 import ./game { Game, Refusal }
 import ./hints { Hint, Objection, RuledOut }
 import ./slab { Print, Step, Trail, Turn, step_between }
@@ -34,6 +35,14 @@ pub fn refusal(reason: Refusal) -> Text {
     :nothing_to_undo => "There's nothing to undo."
   }
 }
+
+pub table caption(figure: Figure) -> Str {
+  :arrivals     => "The slab is explained! The mud is soft again, and here they come…"
+  :together     => "And now, all together!"
+  :curtain_call => "Not bad, after a hundred million years."
+}
+
+pub const not_explained = "Every print is in a trail, but the slab isn't explained yet. Is the order of arrival right? Press h for a hint."
 
 // Says what's at the cursor, and how far it is from the end of the selected trail.
 pub fn cursor(game: Game) -> Text {
