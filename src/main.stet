@@ -6,7 +6,7 @@ import io
 import screen_io { ScreenIo }
 import terminal
 import extra/term_ui as ui
-import ./game { Game }
+import ./app { App }
 import ./quarry { SlabNumber }
 import ./view
 
@@ -21,10 +21,10 @@ Options is cli.Cli { slab as "SLAB" }
 const time_to_stop = 5s
 
 // Takes over the terminal, runs the view until it ends, and then puts the terminal back.
-fn run_on_screen(edit game: Game) -> ui.Ending {
+fn run_on_screen(edit app: App) -> ui.Ending {
   (ending, received) = terminal.full_screen(time_to_stop, screen => with ScreenIo = screen.io() {
     ui.run(
-      edit game,
+      edit app,
       ui.Options { uses_mouse: false, uses_alt: false },
       (edit draft, edit provider) => with ui.View = edit provider { view.show(edit draft) },
     )
@@ -37,9 +37,13 @@ fn run_on_screen(edit game: Game) -> ui.Ending {
 
 fn main() -> u8 {
   options = cli.read<Options>("footprints") catch e { return cli.report(e) }
-  var game = Game.new(options.slab)
-  ending = run_on_screen(edit game) catch e {
+  var app = App.new(options.slab)
+  ending = run_on_screen(edit app) catch e {
     return io.report(1, "footprints: can't use the terminal: {e}")
+  }
+
+  if app.game.number > 1 {
+    Console.print("To come back to this slab, run: footprints {app.game.number}")
   }
 
   match ending {

@@ -36,3 +36,16 @@ test "it says so if there's no terminal" {
   Terminal.attached = false
   expect main() == 1 and Log.lines.any(line => line.contains("can't use the terminal"))
 }
+
+test "it begins at the slab that's named, and says how to come back" {
+  run_as_written()
+  Env.arguments = ["12"]
+  Stdin.after(1s, "nq")
+  expect main() == 0
+  expect Stdout.out.contains("No. 12") and Stdout.out.contains("run: footprints 13")
+}
+
+test "a slab's number has to be 1 or more" {
+  Env.arguments = [each("0", "-1", "two", "99999999999999999999")]
+  expect main() == 2
+}

@@ -1,6 +1,7 @@
 // What the screen shows, and what each key does.
 import extra/term_ui as ui
 import extra/tui { Frame, Style }
+import ./app { App }
 import ./board
 import ./field_notes
 import ./game { Game }
@@ -9,11 +10,26 @@ import ./palette
 import ./stage
 import ./wording
 
-pub fn show(edit game: Game) {
-  if game.tracing.is_explained() { run_dance(edit game) } else { read_keys(edit game) }
-  if is_typed('u') { game.act(:undo) }
-  if is_typed('q') { ui.quit() }
-  ui.canvas((edit frame) => draw(edit frame, game))
+pub fn show(edit app: App) {
+  if app.is_confirming_quit {
+    if is_typed('y') { ui.quit() }
+    if is_any_key_pressed() { app.is_confirming_quit = false }
+  } else {
+    if app.game.tracing.is_explained() {
+      run_dance(edit app.game)
+    } else {
+      read_keys(edit app.game)
+    }
+
+    if is_typed('u') { app.game.act(:undo) }
+    if is_typed('n') { app.turn_to(1) }
+    if is_typed('p') { app.turn_to(-1) }
+    if is_typed('q') {
+      if app.has_unfinished_work() { app.is_confirming_quit = true } else { ui.quit() }
+    }
+  }
+
+  ui.canvas((edit frame) => draw(edit frame, app))
 }
 
 fn read_keys(edit game: Game) {
@@ -40,11 +56,28 @@ fn run_dance(edit game: Game) {
 
 fn is_typed(key: Char) -> Bool { ui.is_pressed(:char(key)) }
 
-fn draw(edit frame: Frame, game: Game) {
-  for row in 0..frame.rows { frame.put(0, row, " ".repeat(frame.columns), palette.plain) }
+// Ctrl-C and Ctrl-Z don't count, so that they still work.
+fn is_any_key_pressed() -> Bool {
+  var is_pressed = false
+  ui.on_event(event => {
+    is_pressed = event is :key(_, :plain)
+    is_pressed
+  })
+
+  is_pressed
+}
+
+fn draw(edit frame: Frame, app: App) {
+  game = app.game
+  clear(edit frame, 0)
   at = Layout.fit(frame.columns, frame.rows) else {
     frame.put(0, 0, "The slab needs {layout.min_columns} by {layout.min_rows}.", palette.plain)
-    frame.put(0, 1, "Enlarge the window.", palette.plain)
+    frame.put(
+      0,
+      1,
+      if app.is_confirming_quit { "Press y to quit." } else { "Enlarge the window." },
+      palette.plain,
+    )
     return
   }
 
@@ -55,12 +88,28 @@ fn draw(edit frame: Frame, game: Game) {
   } else {
     draw_puzzle(edit frame, at, game)
   }
+
+  if app.is_confirming_quit {
+    clear(edit frame, at.message_top())
+    draw_message(edit frame, at, wording.quit_question, palette.warning)
+    draw_keys(edit frame, at, [("y", "quit"), ("any other key", "stay")])
+  }
+}
+
+// Blanks the screen from this row down.
+fn clear(edit frame: Frame, top: Int) {
+  for row in top..frame.rows { frame.put(0, row, " ".repeat(frame.columns), palette.plain) }
 }
 
 fn draw_dance(edit frame: Frame, at: Layout, game: Game) {
   figure = stage.draw(edit frame, at, game.tracing, game.dance_ticks)
   draw_message(edit frame, at, wording.caption(figure), palette.strong)
-  draw_keys(edit frame, at, [("r", "from the top"), ("u", "back to the slab"), ("q", "quit")])
+  draw_keys(edit frame, at, [
+    ("n", "next slab"),
+    ("r", "from the top"),
+    ("u", "back to the slab"),
+    ("q", "quit"),
+  ])
 }
 
 fn draw_puzzle(edit frame: Frame, at: Layout, game: Game) {

@@ -5,37 +5,37 @@ import ./quarry { SlabNumber }
 import ./slab
 import ./solver
 
-type Player { game: Game, session: ui.Session }
+type Player { app: App, session: ui.Session }
 
 fn Player.new(number: SlabNumber) -> Player {
-  Player { game: Game.new(number), session: ui.Session.new((80, 24)) }
+  Player { app: App.new(number), session: ui.Session.new((80, 24)) }
 }
 
 // Returns the frame that's shown after these keys.
 fn Player.press(edit self, keys: Str) -> Frame {
   @session.send_keys(keys)
-  @session.render((edit provider) => with ui.View = edit provider { show(edit @game) })
+  @session.render((edit provider) => with ui.View = edit provider { show(edit @app) })
 }
 
 // Walks the cursor to a print, by keys.
 fn Player.go_to(edit self, print: slab.Print) -> Frame {
-  target = cursor.Cursor.on(@game.tracing.slab, print)
-  while @game.cursor.spot.column < target.spot.column { _ = @press("d") }
-  while @game.cursor.spot.column > target.spot.column { _ = @press("a") }
-  while @game.cursor != target {
-    is_above =
-      (@game.cursor.spot.row, @game.cursor.is_beneath) < (target.spot.row, target.is_beneath)
+  target = cursor.Cursor.on(@app.game.tracing.slab, print)
+  while @app.game.cursor.spot.column < target.spot.column { _ = @press("d") }
+  while @app.game.cursor.spot.column > target.spot.column { _ = @press("a") }
+  while @app.game.cursor != target {
+    is_above = (@app.game.cursor.spot.row, @app.game.cursor.is_beneath)
+      < (target.spot.row, target.is_beneath)
     _ = @press(if is_above { "s" } else { "w" })
   }
 
   @press("")
 }
 
-fn Player.truth(self) -> List<slab.Trail> { solver.explanations(@game.tracing.slab)[0] }
+fn Player.truth(self) -> List<slab.Trail> { solver.explanations(@app.game.tracing.slab)[0] }
 
 // Selects a trail's animal, and links the first prints of that trail.
 fn Player.trace(edit self, trail: slab.Trail, count: Size) -> Frame {
-  while @game.trail().animal != trail.animal { _ = @press("\t") }
+  while @app.game.trail().animal != trail.animal { _ = @press("\t") }
   for print in trail.prints[..count] {
     _ = @go_to(print)
     _ = @press(" ")
@@ -50,15 +50,15 @@ test "every print is on the screen, even one that's covered" {
     .text()
     .lines()[2..20]
     .map(line => line.char_list().first_items(52).count(c => "↑↗→↘↓↙←↖".char_list().has(c)))
-  expect slab_rows.sum() == player.game.tracing.slab.prints.size
+  expect slab_rows.sum() == player.app.game.tracing.slab.prints.size
 }
 
 test "the arrows and w, a, s and d move the cursor" {
   var arrows = Player.new(1), letters = Player.new(1)
-  start = arrows.game.cursor
+  start = arrows.app.game.cursor
   expect arrows.press("\x1b[B\x1b[B\x1b[C\x1b[C\x1b[A\x1b[D").runs()
     == letters.press("ssddwa").runs()
-  expect arrows.game.cursor.spot == start.spot.ahead(:south_east, 1)
+  expect arrows.app.game.cursor.spot == start.spot.ahead(:south_east, 1)
 }
 
 test "a screen of any size can be drawn, and one that's too small says so" (columns: u8, rows: u8) {
@@ -69,9 +69,9 @@ test "a screen of any size can be drawn, and one that's too small says so" (colu
 
 test "Tab and Shift-Tab choose an animal, and the brackets move it" {
   var player = Player.new(1)
-  last = player.game.tracing.trails[2].animal
+  last = player.app.game.tracing.trails[2].animal
   _ = player.press("\t\x1b[Z\x1b[Z[[]")
-  expect player.game.selected == 1 and player.game.trail().animal == last
+  expect player.app.game.selected == 1 and player.app.game.trail().animal == last
 }
 
 test "a card counts its trail's prints, and is checked when the trail is whole" {
@@ -103,8 +103,9 @@ test "a hint crosses out prints, and each one states its conflict" {
   trail = player.truth()[1]
   _ = player.trace(trail, 2)
   expect message(player.press("h")).contains("could come next for {wording.name(trail)}")
-  crossed =
-    player.game.tracing.slab.prints.filter(print => player.game.objection_to(print) is not none)
+  crossed = player.app.game.tracing.slab.prints.filter(
+    print => player.app.game.objection_to(print) is not none
+  )
   expect crossed.size > 12 and not crossed.has(trail.prints[2])
   expect player.press("").text().lines()[..21].join("").count("×") == crossed.size
   for print in crossed {
@@ -122,7 +123,7 @@ test "a hint takes the cursor to a wrong link, where x undoes it" {
   _ = player.go_to(trail.prints[3])
   expect message(player.press(" wwaah")).starts_with("Foot: that makes two")
   _ = player.press("x")
-  expect player.game.trail().prints == trail.prints[..2]
+  expect player.app.game.trail().prints == trail.prints[..2]
 }
 
 fn Player.trace_all(edit self) -> Frame {
@@ -134,9 +135,9 @@ fn Player.trace_all(edit self) -> Frame {
 fn Player.solve(edit self) -> Frame {
   _ = @trace_all()
   for place, trail in @truth() {
-    if @game.tracing.trails[place].animal == trail.animal { continue }
-    while @game.trail().animal != trail.animal { _ = @press("\t") }
-    while @game.selected > place { _ = @press("[") }
+    if @app.game.tracing.trails[place].animal == trail.animal { continue }
+    while @app.game.trail().animal != trail.animal { _ = @press("\t") }
+    while @app.game.selected > place { _ = @press("[") }
   }
 
   @press("")
@@ -160,7 +161,7 @@ test "the right trails in the wrong order don't start the dance" {
 test "a slab can be solved by keys, and the dance goes through its figures and round again" {
   var player = Player.new(each(1, 2, 3, 4, 7)), captions = List<Text>()
   opening = player.solve()
-  beats = dance.choreograph(player.game.tracing.trails).size
+  beats = dance.choreograph(player.app.game.tracing.trails).size
   for _ in 0..beats { captions.push(message(player.watch(stage.ticks_per_beat))) }
   captions.dedup()
   expect captions == [dance.Figure.arrivals, :together, :curtain_call, :arrivals].map(
@@ -175,4 +176,20 @@ test "the dance can be restarted, or left by undoing the last move" {
   expect player.watch(30).runs() != opening.runs()
   expect player.press(" x[r").runs() == opening.runs()
   expect message(player.press("u")).contains("isn't explained yet")
+}
+
+test "n and p go to the next slab and back" {
+  var player = Player.new(1)
+  first = player.press(" ")
+  expect player.press("n").text().contains("No. 2")
+  expect player.press("p").runs() == first.runs()
+}
+
+test "q asks first if there are unfinished trails" {
+  var player = Player.new(1)
+  before = player.press(" ")
+  expect message(player.press("q")).starts_with("Quit?")
+  expect player.press("n").runs() == before.runs() and not player.session.has_quit()
+  _ = player.press(each("qy", "q\x03"))
+  expect player.session.has_quit()
 }

@@ -42,6 +42,8 @@ pub table caption(figure: Figure) -> Str {
   :curtain_call => "Not bad, after a hundred million years."
 }
 
+pub const quit_question = "Quit? Your unfinished trails won't be kept."
+
 pub const not_explained = "Every print is in a trail, but the slab isn't explained yet. Is the order of arrival right? Press h for a hint."
 
 // Says what's at the cursor, and how far it is from the end of the selected trail.
