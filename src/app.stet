@@ -4,11 +4,15 @@ import ./quarry { SlabNumber }
 
 pub type App {
   pub game: Game,
+  pub is_guide_open: Bool = false,
   pub is_confirming_quit: Bool = false,
   shelved: Map<SlabNumber, Frozen<Game>> = Map(),
 }
 
-pub fn App.new(number: SlabNumber) -> App { App { game: Game.new(number) } }
+// Someone who asks for a later slab has played before.
+pub fn App.new(number: SlabNumber) -> App {
+  App { game: Game.new(number), is_guide_open: number == 1 }
+}
 
 // Goes this many slabs on, if there's such a slab. The one that's left is kept as it is.
 pub fn App.turn_to(edit self, offset: Int) {

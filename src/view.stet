@@ -5,6 +5,7 @@ import ./app { App }
 import ./board
 import ./field_notes
 import ./game { Game }
+import ./guide
 import ./layout { Layout }
 import ./palette
 import ./stage
@@ -14,6 +15,9 @@ pub fn show(edit app: App) {
   if app.is_confirming_quit {
     if is_typed('y') { ui.quit() }
     if is_any_key_pressed() { app.is_confirming_quit = false }
+  } else if app.is_guide_open {
+    if is_typed('q') { ask_to_quit(edit app) }
+    if is_any_key_pressed() { app.is_guide_open = false }
   } else {
     if app.game.tracing.is_explained() {
       run_dance(edit app.game)
@@ -24,12 +28,15 @@ pub fn show(edit app: App) {
     if is_typed('u') { app.game.act(:undo) }
     if is_typed('n') { app.turn_to(1) }
     if is_typed('p') { app.turn_to(-1) }
-    if is_typed('q') {
-      if app.has_unfinished_work() { app.is_confirming_quit = true } else { ui.quit() }
-    }
+    if is_typed('?') { app.is_guide_open = true }
+    if is_typed('q') { ask_to_quit(edit app) }
   }
 
   ui.canvas((edit frame) => draw(edit frame, app))
+}
+
+fn ask_to_quit(edit app: App) {
+  if app.has_unfinished_work() { app.is_confirming_quit = true } else { ui.quit() }
 }
 
 fn read_keys(edit game: Game) {
@@ -83,7 +90,10 @@ fn draw(edit frame: Frame, app: App) {
 
   frame.put(at.left + 1, at.top, "Footprints in the Slab", palette.strong)
   frame.put(at.left + 25, at.top, "No. {game.number}", palette.muted)
-  if game.tracing.is_explained() {
+  if app.is_guide_open {
+    guide.draw(edit frame, at)
+    draw_keys(edit frame, at, [("any key", "to the slab"), ("?", "shows this page again")])
+  } else if game.tracing.is_explained() {
     draw_dance(edit frame, at, game)
   } else {
     draw_puzzle(edit frame, at, game)
@@ -131,6 +141,7 @@ fn draw_puzzle(edit frame: Frame, at: Layout, game: Game) {
     ("Tab", "animal"),
     ("[ ]", "order"),
     ("h", "hint"),
+    ("?", "help"),
     ("q", "quit"),
   ])
 }

@@ -1,4 +1,5 @@
 // A Session runs the view with no terminal.
+import random
 import ./cursor
 import ./dance
 import ./quarry { SlabNumber }
@@ -8,7 +9,9 @@ import ./solver
 type Player { app: App, session: ui.Session }
 
 fn Player.new(number: SlabNumber) -> Player {
-  Player { app: App.new(number), session: ui.Session.new((80, 24)) }
+  var app = App.new(number)
+  app.is_guide_open = false
+  Player { app, session: ui.Session.new((80, 24)) }
 }
 
 // Returns the frame that's shown after these keys.
@@ -192,4 +195,28 @@ test "q asks first if there are unfinished trails" {
   expect player.press("n").runs() == before.runs() and not player.session.has_quit()
   _ = player.press(each("qy", "q\x03"))
   expect player.session.has_quit()
+}
+
+test "the guide is open at the first slab, and the key that closes it does nothing else" {
+  var player = Player { ..Player.new(1), app: App.new(1) }
+  expect player.press("").text().contains("Long ago")
+  expect player.press(" ").runs() == Player.new(1).press("").runs()
+  expect player.press("?").text().contains("Long ago") and not App.new(2).is_guide_open
+}
+
+test "any keys can be pressed, and the hints always fit their rows" (
+  number: SlabNumber,
+  seed: Int,
+) {
+  var player = Player.new(number), rng = random.new(seed)
+  keys = [
+    "w", "a", "s", "d", "dd", "ss", " ", " ", " ", "b", "\x7f", "x", "t", "\t", "[", "]", "u", "h",
+    "h", "?",
+  ]
+  for _ in 0..60 {
+    _ = player.press(keys[rng.below(keys.size)])
+    if player.app.game.hint is some(hint) {
+      expect tui.wrap([tui.Run { text: wording.hint(player.app.game, hint) }], 78).size <= 2
+    }
+  }
 }
