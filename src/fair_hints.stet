@@ -3,6 +3,7 @@ import ./hints
 import ./order
 import ./rules
 import ./slab { Animal, Print, Trail }
+import ./tracing { Tracing }
 
 // `piece` is a run of `whole` that begins at `start`.
 spec fn is_piece(piece: [Print], whole: [Print], start: Int) -> Bool {
@@ -45,6 +46,35 @@ pub proof fn right_link_is_never_ruled_out(
     starts[place],
   )
   if order.circle_from(trails, place) is some(circle) {
+    chain_goes_back_in_time(trails, truth, places, starts, circle, circle.size - 1)
+  }
+}
+
+// The same for links that are already drawn.
+pub proof fn right_trails_are_never_faulted(
+  account: Tracing,
+  selected: Size,
+  truth: [Trail],
+  places: [Size],
+  starts: [Size],
+) {
+  require selected < account.trails.size
+  require rules.explains(truth, account.slab.prints)
+    and is_right_so_far(account.trails, truth, places, starts)
+  claim hints.hint(account, selected) is not :bad_print(_, _, _) | :circle(_) | :too_long(_)
+
+  trails = account.trails
+  given = hints.hint(account, selected)
+  if given is :bad_print(place, _, _) {
+    piece_can_be_walked(
+      trails[place].animal,
+      trails[place].prints,
+      truth[places[place]].prints,
+      starts[place],
+    )
+  }
+
+  if given is :circle(circle) {
     chain_goes_back_in_time(trails, truth, places, starts, circle, circle.size - 1)
   }
 }

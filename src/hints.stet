@@ -1,6 +1,7 @@
 // Hints. They go by the rules and the player's own trails, and never see the answer.
 import ./conflicts { Conflict }
 import ./order { Misplaced }
+import ./rules
 import ./slab { Print, Trail }
 import ./tracing { Tracing }
 
@@ -73,8 +74,25 @@ pub type Hint =
   | next_print(List<RuledOut>)
   | finished
 
+// What each hint says is wrong with the trails.
+pub spec fn is_true(given: Hint, trails: [Trail]) -> Bool {
+  match given {
+    :bad_print(place, at, conflict) => place < trails.size
+      and conflicts.is_true(conflict, trails[place].animal, trails[place].prints, at)
+      and not rules.could_walk(trails[place].animal, trails[place].prints)
+    :circle(places) => order.is_circle(trails, places)
+    :too_long(place) =>
+      place < trails.size and trails[place].prints.size > trails[place].animal.print_count
+    :misplaced(pair) => pair.earlier < pair.later < trails.size
+      and rules.treads_on(trails[pair.earlier], trails[pair.later])
+    :not_begun | :next_print(_) | :finished => true
+  }
+}
+
 pub fn hint(account: Tracing, selected: Size) -> Hint {
   require selected < account.trails.size
+  claim is_true(result, account.trails)
+  claim if result is :next_print(crossed) { crossed == ruled_out(account, selected) }
 
   if fault(account.trails) is some(found) { return found }
   trail = account.trails[selected]
