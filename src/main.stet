@@ -20,14 +20,22 @@ Options is cli.Cli { slab as "SLAB" }
 // How long the program has to finish after a signal such as SIGTERM.
 const time_to_stop = 5s
 
+// Among 16 colors, the mud and several things on it are all the same red, so none are used.
+fn screen_options() -> ui.Options {
+  palette = ScreenIo.palette()
+  ui.Options {
+    uses_mouse: false,
+    uses_alt: false,
+    palette: if palette is :ansi16 { :no_color } else { palette },
+  }
+}
+
 // Takes over the terminal, runs the view until it ends, and then puts the terminal back.
 fn run_on_screen(edit app: App) -> ui.Ending {
   (ending, received) = terminal.full_screen(time_to_stop, screen => with ScreenIo = screen.io() {
-    ui.run(
-      edit app,
-      ui.Options { uses_mouse: false, uses_alt: false },
-      (edit draft, edit provider) => with ui.View = edit provider { view.show(edit draft) },
-    )
+    ui.run(edit app, screen_options(), (edit draft, edit provider) => with ui.View = edit provider {
+      view.show(edit draft)
+    })
   })
 
   // If a signal stopped the program, it exits by that signal once main has returned.

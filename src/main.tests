@@ -49,3 +49,12 @@ test "a slab's number has to be 1 or more" {
   Env.arguments = [each("0", "-1", "two", "99999999999999999999")]
   expect main() == 2
 }
+
+test "colors are used only if the terminal has enough of them" {
+  run_as_written()
+  name = each("xterm", "xterm-256color")
+  Env.vars["TERM"] = name
+  Stdin.after(1s, " q")
+  expect main() == 0
+  expect Stdout.out.contains("48;5;") == (name != "xterm") and not Stdout.out.contains("41m")
+}
