@@ -7,12 +7,13 @@ import ./palette
 const page = [
   "Long ago some animals crossed this mud, one after another, from edge to edge.",
   "Link *every print* into a trail, and list the animals in *order of arrival*.",
+  "A card gives each animal's kind of feet, its number of prints and its gait.",
   "",
   "*Foot*    *(↗* is a left foot and *↗)* a right one, and they alternate. An animal",
   "        has either pads *( )* or claws *\{ }*.",
   "*Stride*  A step is a turn and then 1 to 3 spots, and its print points the way",
-  "        that it went. So *(↑* · *→)* is *»2*: sharp right, and two spots. Each",
-  "        animal repeats its gait, from any step in it. You work out each *??*.",
+  "        that it went. So *(↑* · *→)* is *»2*, a quarter turn; *›* is half that.",
+  "        A gait repeats, and may begin at any step. You work out each *??*.",
   "*Order*   Where two prints share a spot, the one that's drawn above the line",
   "        is on top, so it was made later.",
   "",
