@@ -17,3 +17,20 @@
 4. While my trails are right so far, no hint rules out a right link.
 5. Every slab that I'm given can be explained, and in only one way.
 6. In the dance, each animal steps on the prints of its own trail, in the order that it made them.
+
+## Other rules that a player would notice
+- A trail has to have the number of prints on its animal's card. A longer one can be drawn.
+- Every trail enters and leaves by a step over the slab's edge, and shows its whole gait at least
+  twice. True gaits turn by a quarter at most.
+- A slab has 3 to 5 animals and at least 24 prints, with two at most on a spot. The animals are
+  never listed in the right order at first.
+- A hint goes by the trails as they're drawn, and never by the answer. So a print that it leaves
+  open may be wrong, and a wrong trail may get a right link ruled out.
+- The order in which the animals are listed never rules out a link. Only stamps that no order could
+  explain do.
+- A hint stays until a key other than a move is pressed.
+- Cutting a trail at its first print frees just that print.
+- Each slab keeps its trails and its undo until the player quits. `q` asks first if that would lose
+  an unfinished one.
+- The dance repeats until the player leaves it: arrivals one by one, all together, and a bow.
+- The slab is drawn larger from 104 by 33 on. A terminal with only 16 colors gets none.
