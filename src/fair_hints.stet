@@ -92,8 +92,6 @@ proof fn piece_can_be_walked(animal: Animal, piece: [Print], whole: [Print], sta
     if rules.agrees_with_notes(gait, phase, whole, whole.size) {
       rules.agrees_with_notes(gait, (phase + start).floor_mod(gait.size), piece, piece.size)
     }
-  } by {
-    cases gait.size
   }
 }
 
@@ -110,6 +108,7 @@ proof fn chain_goes_back_in_time(
   require order.is_chain(trails, chain) and 1 <= at < chain.size
   claim places[chain[at]] < places[chain[0]]
 
+  // The pieces tread on each other, so the whole trails do, and those are in order.
   prove rules.treads_on(truth[places[chain[at - 1]]], truth[places[chain[at]]])
 
   if at > 1 {
