@@ -4,8 +4,8 @@ import ./slab { Foot, Species }
 pub const width = 9
 pub const height = 7
 
-// A bow tips the rows above this one forward, and leaves the legs standing.
-const hip_row = 5
+// The legs are the last rows. To bow, an animal folds them and sinks to the ground.
+const leg_rows = 2
 
 // Each faces right. An l or an r is a foot, which shows while it's on the ground.
 table picture(species: Species) -> [Str; height] {
@@ -79,11 +79,10 @@ pub fn pixels(species: Species, stance: Stance) -> List<(Int, Int)> {
         else => mark == '#'
       }
 
-      if not is_shown { continue }
       across = column - width / 2
-      down = row - (height - 1)
-      dip = if stance.is_bowing and row < hip_row { (across + 1).floor_div(2) } else { 0 }
-      painted.push((if stance.faces_left { -across } else { across }, down + dip))
+      down = row - (height - 1) + if stance.is_bowing { leg_rows } else { 0 }
+      if not is_shown or down > 0 { continue }
+      painted.push((if stance.faces_left { -across } else { across }, down))
     }
   }
 
