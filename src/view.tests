@@ -1,51 +1,8 @@
-// A Session runs the view with no terminal.
 import random
-import ./cursor
 import ./dance
+import ./player { Player, message }
 import ./quarry { SlabNumber }
 import ./slab
-import ./solver
-
-type Player { app: App, session: ui.Session }
-
-fn Player.new(number: SlabNumber) -> Player {
-  var app = App.new(number)
-  app.is_guide_open = false
-  Player { app, session: ui.Session.new((80, 24)) }
-}
-
-// Returns the frame that's shown after these keys.
-fn Player.press(edit self, keys: Str) -> Frame {
-  @session.send_keys(keys)
-  @session.render((edit provider) => with ui.View = edit provider { show(edit @app) })
-}
-
-// Walks the cursor to a print, by keys.
-fn Player.go_to(edit self, print: slab.Print) -> Frame {
-  target = cursor.Cursor.on(@app.game.tracing.slab, print)
-  while @app.game.cursor.spot.column < target.spot.column { _ = @press("d") }
-  while @app.game.cursor.spot.column > target.spot.column { _ = @press("a") }
-  while @app.game.cursor != target {
-    is_above = (@app.game.cursor.spot.row, @app.game.cursor.is_beneath)
-      < (target.spot.row, target.is_beneath)
-    _ = @press(if is_above { "s" } else { "w" })
-  }
-
-  @press("")
-}
-
-fn Player.truth(self) -> List<slab.Trail> { solver.explanations(@app.game.tracing.slab)[0] }
-
-// Selects a trail's animal, and links the first prints of that trail.
-fn Player.trace(edit self, trail: slab.Trail, count: Size) -> Frame {
-  while @app.game.trail().animal != trail.animal { _ = @press("\t") }
-  for print in trail.prints[..count] {
-    _ = @go_to(print)
-    _ = @press(" ")
-  }
-
-  @press("")
-}
 
 test "every print is on the screen, even one that's covered" {
   var player = Player.new(each(1, 7))
@@ -97,10 +54,6 @@ test "the step to the print at the cursor is measured, and goes on the card once
   expect player.press(" ").text().contains("yours {sign}")
 }
 
-fn message(frame: Frame) -> Text {
-  frame.text().lines()[21..23].map(line => line.trim()).join(" ").trim()
-}
-
 test "a hint crosses out prints, and each one states its conflict" {
   var player = Player.new(each(1, 4, 7))
   trail = player.truth()[1]
@@ -127,32 +80,6 @@ test "a hint takes the cursor to a wrong link, where x undoes it" {
   expect message(player.press(" wwaah")).starts_with("Foot: that makes two")
   _ = player.press("x")
   expect player.app.game.trail().prints == trail.prints[..2]
-}
-
-fn Player.trace_all(edit self) -> Frame {
-  for trail in @truth() { _ = @trace(trail, trail.prints.size) }
-  @press("")
-}
-
-// Traces every trail, and then sorts the animals.
-fn Player.solve(edit self) -> Frame {
-  _ = @trace_all()
-  for place, trail in @truth() {
-    if @app.game.tracing.trails[place].animal == trail.animal { continue }
-    while @app.game.trail().animal != trail.animal { _ = @press("\t") }
-    while @app.game.selected > place { _ = @press("[") }
-  }
-
-  @press("")
-}
-
-fn Player.watch(edit self, ticks: Int) -> Frame {
-  for _ in 0..ticks {
-    @session.advance(stage.tick)
-    _ = @press("")
-  }
-
-  @press("")
 }
 
 test "the right trails in the wrong order don't start the dance" {

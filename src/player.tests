@@ -1,0 +1,82 @@
+// Plays the game by keys, for the tests of several modules. A Session runs the view with no
+// terminal.
+import extra/term_ui as ui
+import extra/tui { Frame }
+import ./app { App }
+import ./cursor
+import ./quarry { SlabNumber }
+import ./slab
+import ./solver
+import ./stage
+import ./view
+
+pub data Player { app: App, session: ui.Session }
+
+pub fn Player.new(number: SlabNumber) -> Player {
+  var app = App.new(number)
+  app.is_guide_open = false
+  Player { app, session: ui.Session.new((80, 24)) }
+}
+
+// Returns the frame that's shown after these keys.
+pub fn Player.press(edit self, keys: Str) -> Frame {
+  @session.send_keys(keys)
+  @session.render((edit provider) => with ui.View = edit provider { view.show(edit @app) })
+}
+
+// Walks the cursor to a print, by keys.
+pub fn Player.go_to(edit self, print: slab.Print) -> Frame {
+  target = cursor.Cursor.on(@app.game.tracing.slab, print)
+  while @app.game.cursor.spot.column < target.spot.column { _ = @press("d") }
+  while @app.game.cursor.spot.column > target.spot.column { _ = @press("a") }
+  while @app.game.cursor != target {
+    is_above = (@app.game.cursor.spot.row, @app.game.cursor.is_beneath)
+      < (target.spot.row, target.is_beneath)
+    _ = @press(if is_above { "s" } else { "w" })
+  }
+
+  @press("")
+}
+
+pub fn Player.truth(self) -> List<slab.Trail> { solver.explanations(@app.game.tracing.slab)[0] }
+
+// Selects a trail's animal, and links the first prints of that trail.
+pub fn Player.trace(edit self, trail: slab.Trail, count: Size) -> Frame {
+  while @app.game.trail().animal != trail.animal { _ = @press("\t") }
+  for print in trail.prints[..count] {
+    _ = @go_to(print)
+    _ = @press(" ")
+  }
+
+  @press("")
+}
+
+pub fn Player.trace_all(edit self) -> Frame {
+  for trail in @truth() { _ = @trace(trail, trail.prints.size) }
+  @press("")
+}
+
+// Traces every trail, and then sorts the animals.
+pub fn Player.solve(edit self) -> Frame {
+  _ = @trace_all()
+  for place, trail in @truth() {
+    if @app.game.tracing.trails[place].animal == trail.animal { continue }
+    while @app.game.trail().animal != trail.animal { _ = @press("\t") }
+    while @app.game.selected > place { _ = @press("[") }
+  }
+
+  @press("")
+}
+
+pub fn Player.watch(edit self, ticks: Int) -> Frame {
+  for _ in 0..ticks {
+    @session.advance(stage.tick)
+    _ = @press("")
+  }
+
+  @press("")
+}
+
+pub fn message(frame: Frame) -> Text {
+  frame.text().lines()[21..23].map(line => line.trim()).join(" ").trim()
+}
