@@ -1,5 +1,6 @@
 // Plays the game by keys, for the tests of several modules. A Session runs the view with no
 // terminal.
+import random { Rng }
 import extra/term_ui as ui
 import extra/tui { Frame }
 import ./app { App }
@@ -35,6 +36,15 @@ pub fn Player.go_to(edit self, print: slab.Print) -> Frame {
     _ = @press(if is_above { "s" } else { "w" })
   }
 
+  @press("")
+}
+
+// Goes to some print, presses a few keys at random, and returns what's shown then.
+pub fn Player.wander(edit self, edit rng: Rng) -> Frame {
+  prints = @app.game.tracing.slab.prints
+  _ = @go_to(prints[rng.below(prints.size)])
+  keys = [" ", " ", " ", "b", "\x7f", "x", "t", "\t", "[", "]", "u", "h", "h", "w", "d"]
+  for _ in 0..rng.between(1, 3) { _ = @press(keys[rng.below(keys.size)]) }
   @press("")
 }
 

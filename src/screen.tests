@@ -1,0 +1,102 @@
+// Reads a frame as a player does, by what README.md says that the marks mean. This calls none of
+// the code that draws, and has its own measurements, so that a slip there isn't repeated here.
+import extra/tui { Frame, Style }
+import ./slab { Heading, Print, Spot }
+
+pub data Cell { char: Char, style: Style }
+
+// `left` and `top` are the corner of the game, and a spot is `scale` rows tall.
+pub data Screen { cells: List<List<Cell>>, left: Int, top: Int, scale: Int }
+
+// The smallest screen, the largest that's drawn small, and two that are drawn large.
+pub const sizes: [(Int, Int); 4] = [(80, 24), (103, 40), (104, 33), (131, 38)]
+
+pub fn Screen.new(frame: Frame) -> Screen {
+  (scale, width, height) = if frame.columns >= 104 and frame.rows >= 33 {
+    (3, 104, 33)
+  } else {
+    (2, 80, 24)
+  }
+
+  var cells = List<List<Cell>>()
+  for runs in frame.runs() {
+    var line =
+      runs.flat_map(run => run.text.char_list().map(char => Cell { char, style: run.style }))
+    line.grow_to(frame.columns, Cell { char: ' ', style: Style {} })
+    cells.push(line)
+  }
+
+  Screen { cells, left: (frame.columns - width) / 2, top: (frame.rows - height) / 2, scale }
+}
+
+// Returns the column and row of a spot's dot.
+pub fn Screen.middle(self, spot: Spot) -> (Int, Int) {
+  (@left + 2 + @scale + 2 * @scale * spot.column, @top + @scale + @scale * spot.row)
+}
+
+pub fn Screen.notes_left(self) -> Int { @left + 24 * @scale + 5 }
+
+pub fn spots() -> List<Spot> {
+  List.filled_by(12 * 9, at => Spot { column: at % 12, row: at / 12 })
+}
+
+// An arrow is read as a direction on the screen, and not by the name of its heading.
+table direction(arrow: Char) -> (Int, Int)? {
+  '↖'  => (-1, -1)
+  '↑'  => (0, -1)
+  '↗'  => (1, -1)
+  '←'  => (-1, 0)
+  '→'  => (1, 0)
+  '↙'  => (-1, 1)
+  '↓'  => (0, 1)
+  '↘'  => (1, 1)
+  else => none
+}
+
+// A print as it's drawn. `tag` is the mark on the side of its arrow that has no outline.
+pub data Mark { print: Print, tag: Char, style: Style }
+
+fn Screen.mark_at(self, spot: Spot, rows_down: Int) -> Mark? {
+  (column, row) = @middle(spot)
+  [before, arrow, after] = @cells[row + rows_down][column - 1..column + 2] else panic("three cells")
+  way = try direction(arrow.char)
+  heading = Heading.all.first_where(it => (it.across, it.down) == way) else panic("no such heading")
+  (foot, shape, tag): (slab.Foot, slab.Shape, Char) = match (before.char, after.char) {
+    ('(', other) => (:left, :pads, other)
+    ('{', other) => (:left, :claws, other)
+    (other, ')') => (:right, :pads, other)
+    (other, '}') => (:right, :claws, other)
+    else => return none
+  }
+
+  Mark { print: Print { spot, heading, foot, shape }, tag, style: arrow.style }
+}
+
+// Returns the prints from the top left on. One is on top if another is drawn just below it.
+pub fn Screen.marks(self) -> List<Mark> {
+  var found = List<Mark>()
+  for spot in spots() {
+    beneath = @mark_at(spot, 1)
+    if @mark_at(spot, 0) is some(mark) {
+      found.push(Mark { ..mark, print: Print { ..mark.print, is_on_top: beneath is not none } })
+    }
+
+    if beneath is some(mark) { found.push(mark) }
+  }
+
+  found
+}
+
+// Returns the column and row of each cell beside the field notes that passes the test.
+pub fn Screen.find(self, is_wanted: fn(Cell) -> Bool) -> List<(Int, Int)> {
+  var found = List<(Int, Int)>()
+  for row in @top + 1..@top + 9 * @scale + 3 {
+    for column in 0..@notes_left() {
+      if is_wanted(@cells[row][column]) { found.push((column, row)) }
+    }
+  }
+
+  found
+}
+
+pub fn Screen.arrow_count(self) -> Int { @find(cell => direction(cell.char) is not none).size }
