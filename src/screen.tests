@@ -1,7 +1,7 @@
 // Reads a frame as a player does, by what README.md says that the marks mean. This calls none of
 // the code that draws, and has its own measurements, so that a slip there isn't repeated here.
 import extra/tui { Frame, Style }
-import ./slab { Heading, Print, Spot }
+import ./slab { Animal, Heading, Print, Species, Spot, Step, Stride, Turn }
 
 pub data Cell { char: Char, style: Style }
 
@@ -100,3 +100,73 @@ pub fn Screen.find(self, is_wanted: fn(Cell) -> Bool) -> List<(Int, Int)> {
 }
 
 pub fn Screen.arrow_count(self) -> Int { @find(cell => direction(cell.char) is not none).size }
+
+// A step that isn't known is none. `is_cut_short` says that `steps` are only the latest ones.
+pub data Card {
+  number: Int,
+  animal: Animal,
+  linked: Int,
+  steps: List<Step?>,
+  is_cut_short: Bool,
+  is_selected: Bool,
+  is_checked: Bool,
+}
+
+// Eighths of a circle to the right.
+table turn(sign: Char) -> Turn? {
+  '↶'  => -3
+  '«'  => -2
+  '‹'  => -1
+  '^'  => 0
+  '›'  => 1
+  '»'  => 2
+  '↷'  => 3
+  'v'  => 4
+  else => none
+}
+
+pub fn read_step(word: Str) -> Step {
+  [sign, digit] = word.char_list() else panic("{word} isn't a step")
+  Step { turn: turn(sign) else panic("{word} has no turn"), stride: Stride(number_in("{digit}")) }
+}
+
+fn read_steps(words: Str, unknown: Str) -> List<Step?> {
+  words.words().map(word => if word == unknown { none } else { some(read_step(word)) })
+}
+
+fn number_in(word: Str) -> Int { word.to_int() else panic("{word} isn't a number") }
+
+fn Screen.note(self, row: Int) -> Text {
+  var line = ""
+  for cell in @cells[row][@notes_left()..] { line.push_char(cell.char) }
+  line.trim()
+}
+
+// Returns the cards from the top down.
+pub fn Screen.cards(self) -> List<Card> {
+  var found = List<Card>()
+  for row in @top + 1..@top + 9 * @scale + 3 {
+    gait = @note(row).strip_prefix("gait") else continue
+    found.push(read_card(@note(row - 1), gait, @note(row + 1)))
+  }
+
+  found
+}
+
+fn read_card(heading: Str, gait: Str, below: Str) -> Card {
+  [number, title, left, right, counts] =
+    heading.trim_prefix("▶").trim_suffix("✓").words().list() else panic("{heading} isn't a card")
+  species = Species.from_name(title.lower_ascii()) else panic("{title} isn't an animal")
+  expect "{left}{right}" == if species.shape is :pads { "()" } else { "\{}" }
+  (linked, some(wanted)) = counts.cut('/') else panic("{counts} isn't two counts")
+  yours = below.strip_prefix("yours") else ""
+  Card {
+    number: number_in(number),
+    animal: Animal { species, gait: read_steps(gait, "??"), print_count: number_in(wanted) },
+    linked: number_in(linked),
+    steps: read_steps(yours.trim_prefix("…"), "--"),
+    is_cut_short: yours.starts_with("…"),
+    is_selected: heading.starts_with("▶"),
+    is_checked: heading.ends_with("✓"),
+  }
+}

@@ -147,3 +147,24 @@ test "any keys can be pressed, and the hints always fit their rows" (
     }
   }
 }
+
+test "the message says what's at the cursor, and whose it is" {
+  var player = Player.new(1)
+  _ = player.trace(player.truth()[0], 3)
+  prints = player.app.game.tracing.slab.prints
+  trail = copy player.app.game.trail()
+  for print in prints {
+    shares_spot = prints.count(other => other.spot == print.spot) == 2
+    layer = if print.is_on_top { ", on top of another" } else { ", beneath another" }
+    what = "A {print.foot.name} foot with {print.shape.name}{if shares_spot { layer } else { "" }}."
+    who = trail.animal.species.title
+    said = message(player.go_to(print))
+    if trail.prints.find(print) is some(at) {
+      expect said == "{what} It's print {at + 1} of {who}'s trail."
+    } else if slab.step_between(trail.prints[2], print) is some(step) {
+      expect said.starts_with("{what} From {who}'s last print, it's {wording.step_sign(step)} (")
+    } else {
+      expect said == what
+    }
+  }
+}

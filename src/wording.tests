@@ -1,5 +1,6 @@
 import extra/tui
 import ./samples { crossroads, step }
+import ./screen
 import ./slab { Animal, Species }
 
 fn words(objection: Objection) -> Text {
@@ -33,4 +34,15 @@ test "the longest objections fit in the two rows for messages" {
   )
   text = objection_words(longest, trails, 1, crossroads()[0].prints[0])
   expect tui.wrap([tui.Run { text }], 78).size <= 2
+}
+
+test "every step has a sign of its own, and words that agree with it" {
+  taken = step(each(-3..=4), each(1..=3))
+  words = step_words(taken)
+  expect screen.read_step(step_sign(taken)) == taken and words.starts_with(step_sign(taken))
+  expect words.contains("left") == (taken.turn < 0)
+  expect words.contains("right") == (0 < taken.turn < 4)
+  expect words.contains("veer") == (taken.turn.abs() == 1)
+  expect words.contains("sharp") == (taken.turn.abs() == 2)
+  expect words.contains(", {taken.stride} spot")
 }
