@@ -1,9 +1,11 @@
-import ./samples { crossroads, slab_of }
+import ./samples { crossroads, slab_of, step, traced, walk }
+import ./wording
 
 // The animals are Dasher, Mudpup and Tallneck, in that order.
-fn small_game() -> Game {
-  jumble = slab_of(crossroads())
-  Game { number: 1, cursor: Cursor.on(jumble, jumble.prints[0]), tracing: Tracing.new(jumble) }
+fn small_game() -> Game { game_of(Tracing.new(slab_of(crossroads()))) }
+
+fn game_of(take account: Tracing) -> Game {
+  Game { number: 1, cursor: Cursor.on(account.slab, account.slab.prints[0]), tracing: account }
 }
 
 fn Game.act_on(edit self, print: Print, action: Action) {
@@ -104,4 +106,95 @@ test "undo goes back through every change, one at a time" (choices: List<u8>) {
 
   game.act(:undo)
   expect game.refusal == :nothing_to_undo
+}
+
+fn Game.hint_words(self) -> Text { wording.hint(self, @hint else panic("no hint is showing")) }
+
+fn Game.ask(edit self) -> Text {
+  @act(:hint)
+  @hint_words()
+}
+
+test "a hint stays while the cursor moves, and any other action ends it" {
+  var game = with_dasher_traced()
+  game.act(:unlink_last)
+  game.act_on(each(dasher_prints()[1], dasher_prints()[4]), :hint)
+  action = (some_actions + [:undo])[each(0..=some_actions.size)]
+  game.act(action)
+  expect (game.hint is not none) == (action is :move(_))
+}
+
+test "a hint on the order names who treads on whom, and goes to the print on top" {
+  [dasher, mudpup, tallneck] = crossroads() else panic("there are three")
+  var game = game_of(traced(slab_of(crossroads()), [dasher, tallneck, mudpup]))
+  expect game.ask()
+    .starts_with("Order: Tallneck treads on Mudpup's print here, so it arrived later.")
+  expect game.print_at_cursor() == tallneck.prints[3]
+
+  // Doing as it says explains the slab.
+  game.act(:select_later(1))
+  game.act(:arrive_later(1))
+  expect game.tracing.is_explained()
+}
+
+test "a hint on a wrong link names its animal, and goes to that print" {
+  var game = small_game()
+  game.act(:select_later(1))
+  for print in [crossroads()[1].prints[1], crossroads()[1].prints[3], dasher_prints()[0]] {
+    game.act_on(print, :link(:last))
+  }
+
+  game.act(:select_later(1))
+  expect game.ask() == "Foot: that makes two right feet in a row for Mudpup."
+  expect game.print_at_cursor() == crossroads()[1].prints[3]
+}
+
+test "a hint on a circle names its animals, and goes to the first one's print on top" {
+  steps = [step(0, 1), step(0, 2)]
+  truth = samples.stamped([
+    walk(:dasher, (0, 0), :east, steps, 4),
+    walk(:waddler, (0, 0), :east, steps, 3),
+  ])
+  var game = game_of(Tracing.new(slab_of(truth)))
+  for print in [truth[0].prints[0], truth[1].prints[1]] { game.act_on(print, :link(:last)) }
+  game.act(:select_later(1))
+  for print in [truth[1].prints[0], truth[0].prints[1]] { game.act_on(print, :link(:last)) }
+  expect game.ask()
+    == "Order: Dasher treads on Waddler, who treads on Dasher, so none can be first."
+  expect game.print_at_cursor() == truth[1].prints[1]
+}
+
+test "a hint on a long trail gives both counts, and goes to its last print" {
+  steps = [step(0, 1), step(0, 2)]
+  var trail = walk(:mudpup, (0, 0), :east, steps, 5)
+  trail.animal.print_count = 4
+  trails = [crossroads()[0], trail]
+  var game = game_of(traced(slab_of(trails), trails))
+  expect game.ask() == "Mudpup left only 4 prints, and its trail has 5."
+  expect game.print_at_cursor() == trail.prints[4]
+}
+
+test "with nothing wrong, a hint is about the selected animal" {
+  var game = with_dasher_traced()
+  expect game.ask().starts_with("Dasher's trail has all its prints, and no conflict.")
+  game.act(:select_later(1))
+  expect game.ask()
+    .starts_with("Mudpup walked in over an edge. Begin its trail on a print with pads")
+}
+
+test "a hint counts the prints that are open and crossed out, and words each cross" {
+  var game = small_game()
+  game.act(:select_later(1))
+  game.act_on(crossroads()[1].prints[0], :link(:last))
+  expect game.ask() == """
+    1 print could come next for Mudpup. Move onto an × to read its conflict.
+    Ruled out: 9 for foot, 3 for stride, 0 for order.
+    """
+  game.act_on(dasher_prints()[1], :hint)
+  expect game.hint_words() == "Foot: Mudpup has pads, and this print has claws."
+
+  // The end of a trail that was begun too late leads nowhere.
+  game.act(:unlink_last)
+  game.act_on(crossroads()[1].prints[3], :link(:last))
+  expect game.ask().starts_with("No free print can come next")
 }
