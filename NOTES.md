@@ -28,7 +28,9 @@
   open may be wrong, and a wrong trail may get a right link ruled out.
 - The order in which the animals are listed never rules out a link. Only stamps that no order could
   explain do.
-- A hint stays until a key other than a move is pressed.
+- A hint stays while the cursor moves, and while the player looks at the guide or another slab. Any
+  other action ends it. If it speaks of "this print" or "here", and the cursor has left that print,
+  the print is marked `!` and the hint says "at the !".
 - Cutting a trail at its first print frees just that print.
 - Each slab keeps its trails and its undo until the player quits. `q` asks first if that would lose
   an unfinished one.

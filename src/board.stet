@@ -63,6 +63,7 @@ pub fn draw(edit frame: Frame, at: Layout, game: Game) {
 // A linked print has its animal's initial, which is a capital at the end of the trail.
 fn appearance(game: Game, print: Print) -> (Text, Style) {
   if game.objection_to(print) is not none { return ("×", palette.on_mud(palette.dust)) }
+  if game.marked_print() == print { return ("!", palette.on_mud(palette.alarm)) }
   owner = game.tracing.owner(print) else return (" ", palette.on_mud(palette.bone))
   trail = game.tracing.trails[owner.place]
   species = trail.animal.species

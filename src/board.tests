@@ -15,6 +15,8 @@ fn check_tags(shown: Screen, game: Game) {
   for mark in shown.marks() {
     if game.hint is some(:next_print(crossed)) and crossed.any(out => out.print == mark.print) {
       expect mark.tag == '×'
+    } else if game.marked_print() == mark.print {
+      expect mark.tag == '!'
     } else if game.tracing.trails.first_where(it => it.prints.has(mark.print)) is some(trail) {
       initial = trail.animal.species.title.first_bytes(1)
       expect "{mark.tag}"

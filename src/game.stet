@@ -150,6 +150,18 @@ fn Game.give_hint(edit self) {
   @hint = hint
 }
 
+// A hint's words for "this print" and "here" mean the one that it took the cursor to. Returns that
+// print if the cursor has left it since, so that it can be marked.
+pub fn Game.marked_print(self) -> Print? {
+  subject = match try @hint {
+    :bad_print(place, at, _) => @tracing.trails[place].prints[at]
+    :misplaced(pair) => pair.top
+    :circle(_) | :too_long(_) | :not_begun | :next_print(_) | :finished => return none
+  }
+
+  if @print_at_cursor() == subject { none } else { subject }
+}
+
 // Why the hint that's showing has crossed out this print, if it has.
 pub fn Game.objection_to(self, print: Print) -> hints.Objection? {
   some(:next_print(crossed)) = @hint else return none

@@ -2,6 +2,7 @@ import random
 import ./dance
 import ./player { Player, message }
 import ./quarry { SlabNumber }
+import ./screen { Screen }
 import ./slab
 
 test "every print is on the screen, even one that's covered" {
@@ -167,4 +168,24 @@ test "the message says what's at the cursor, and whose it is" {
       expect said == what
     }
   }
+}
+
+test "a hint about one print marks it once the cursor has left, and says so" {
+  var player = Player.new(1)
+  if each(true, false) {
+    _ = player.trace_all()
+  } else {
+    trail = player.truth()[0]
+    _ = player.trace(trail, 2)
+    _ = player.go_to(trail.prints[3])
+    _ = player.press(" ")
+  }
+
+  at_print = player.press("h")
+  subject = player.app.game.print_at_cursor() else panic("the hint went to a print")
+  other = player.truth()[0].prints.first_where(print => print != subject) else panic("it has many")
+  away = player.go_to(other)
+  expect Screen(away).marks().filter(mark => mark.tag == '!').map(mark => mark.print) == [subject]
+  expect message(away) == message(at_print).replace(":", ", at the !:")
+  expect player.go_to(subject).runs() == at_print.runs() and not at_print.text().contains("!")
 }

@@ -116,6 +116,17 @@ fn circle_words(trails: [Trail], places: [Size]) -> Text {
 }
 
 pub fn hint(game: Game, given: Hint) -> Text {
+  words = hint_words(game, given)
+  if game.marked_print() is none { words } else { at_the_mark(words) }
+}
+
+// Says which print is meant, after the topic that the words begin with.
+fn at_the_mark(words: Str) -> Text {
+  (title, some(reason)) = words.cut(':') else panic("a hint about a print has a topic")
+  "{title}, at the !:{reason}"
+}
+
+fn hint_words(game: Game, given: Hint) -> Text {
   trails = game.tracing.trails
   who = name(game.trail())
   match given {

@@ -34,6 +34,9 @@ test "the longest objections fit in the two rows for messages" {
   )
   text = objection_words(longest, trails, 1, crossroads()[0].prints[0])
   expect tui.wrap([tui.Run { text }], 78).size <= 2
+
+  // A circle isn't about one print, so it's never marked.
+  expect longest is :circle(_) or tui.wrap([tui.Run { text: at_the_mark(text) }], 78).size <= 2
 }
 
 test "every step has a sign of its own, and words that agree with it" {
