@@ -83,8 +83,7 @@ pub spec fn is_true(given: Hint, trails: [Trail]) -> Bool {
     :circle(places) => order.is_circle(trails, places)
     :too_long(place) =>
       place < trails.size and trails[place].prints.size > trails[place].animal.print_count
-    :misplaced(pair) => pair.earlier < pair.later < trails.size
-      and rules.treads_on(trails[pair.earlier], trails[pair.later])
+    :misplaced(pair) => pair.is_true(trails)
     :not_begun | :next_print(_) | :finished => true
   }
 }
