@@ -60,6 +60,11 @@ pub fn conflict_at(animal: Animal, prints: [Print], at: Size) -> Conflict? {
   claim if result is some(conflict) { is_true(conflict, animal, prints, at) }
   claim if rules.could_walk(animal, prints) { result is none }
 
+  // No conflict is missed, so a trail that's judged a print at a time can be walked.
+  claim if result is none and rules.could_walk(animal, prints[..at]) {
+    rules.could_walk(animal, prints[..at + 1])
+  }
+
   print = prints[at]
   if print.shape != animal.species.shape { return :wrong_shape }
   if at == 0 { return none }

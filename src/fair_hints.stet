@@ -50,7 +50,32 @@ pub proof fn right_link_is_never_ruled_out(
   }
 }
 
-// The same for links that are already drawn.
+// The same, for what the player is shown: the print that really comes next is never crossed out.
+pub proof fn right_print_is_never_crossed_out(
+  account: Tracing,
+  selected: Size,
+  next: Print,
+  truth: [Trail],
+  places: [Size],
+  starts: [Size],
+) {
+  require selected < account.trails.size
+  require rules.explains(truth, account.slab.prints)
+    and is_right_so_far(account.trails, truth, places, starts)
+  require truth[places[selected]].prints.get(
+    starts[selected] + account.trails[selected].prints.size
+  ) == some(next)
+  claim if hints.hint(account, selected) is :next_print(crossed) {
+    every out in crossed { out.print != next }
+  }
+
+  if hints.with_link(account.trails, selected, next) returns linked {
+    prove is_right_so_far(linked, truth, places, starts)
+    right_link_is_never_ruled_out(linked, selected, account.slab.prints, truth, places, starts)
+  }
+}
+
+// No hint faults right links that are already drawn.
 pub proof fn right_trails_are_never_faulted(
   account: Tracing,
   selected: Size,

@@ -9,6 +9,24 @@ import ./tracing { Tracing }
 // since the player can change that.
 pub type Objection = in_trail(Conflict) | circle(List<Size>)
 
+// The animal at this place could have walked its trail, and no circle goes through it.
+pub spec fn is_possible(trails: [Trail], place: Int) -> Bool {
+  0 <= place < trails.size
+    and rules.could_walk(trails[place].animal, trails[place].prints)
+    and not order.is_in_a_circle(trails, place)
+}
+
+spec fn can_be_walked_before_last(trail: Trail) -> Bool {
+  trail.prints.size > 0 and rules.could_walk(trail.animal, trail.prints[..trail.prints.size - 1])
+}
+
+// Nothing is wrong with the trails, unless it's their order of arrival or that they're unfinished.
+pub spec fn is_faultless(trails: [Trail]) -> Bool {
+  every place in 0..trails.size {
+    is_possible(trails, place) and trails[place].prints.size <= trails[place].animal.print_count
+  }
+}
+
 // Judges the link onto the last print of the trail at this place.
 pub fn objection(trails: [Trail], place: Size) -> Objection? {
   require place < trails.size and trails[place].prints.size > 0
@@ -20,7 +38,12 @@ pub fn objection(trails: [Trail], place: Size) -> Objection? {
       trails[place].prints.size - 1,
     )
     some(:circle(places)) => order.is_circle(trails, places) and places[0] == place
-    none => true
+    none => not order.is_in_a_circle(trails, place)
+  }
+
+  // If the trail was sound without this link, the link is objected to just when it spoils that.
+  claim if can_be_walked_before_last(trails[place]) {
+    (result is none) == is_possible(trails, place)
   }
 
   trail = trails[place]
@@ -34,7 +57,7 @@ pub fn objection(trails: [Trail], place: Size) -> Objection? {
 pub data RuledOut { print: Print, objection: Objection }
 
 // Returns the trails as they would be with one more link.
-fn with_link(trails: [Trail], place: Size, print: Print) -> List<Trail> {
+pub fn with_link(trails: [Trail], place: Size, print: Print) -> List<Trail> {
   require place < trails.size
   claim result.size == trails.size and result[place].prints == trails[place].prints + [print]
   claim result[place].animal == trails[place].animal
@@ -50,6 +73,18 @@ pub fn ruled_out(account: Tracing, place: Size) -> List<RuledOut> {
   require place < account.trails.size
   claim every out in result {
     objection(with_link(account.trails, place, out.print), place) == some(out.objection)
+  }
+
+  claim every out in result { account.is_free(out.print) }
+
+  // A sound trail has a free print ruled out just when linking it would make the trail impossible.
+  claim if rules.could_walk(account.trails[place].animal, account.trails[place].prints) {
+    every print in account.slab.prints {
+      if account.is_free(print) {
+        (any out in result { out.print == print })
+          != is_possible(with_link(account.trails, place, print), place)
+      }
+    }
   }
 
   var found = List<RuledOut>()
@@ -74,9 +109,9 @@ pub type Hint =
   | next_print(List<RuledOut>)
   | finished
 
-// What each hint says is wrong with the trails.
-pub spec fn is_true(given: Hint, trails: [Trail]) -> Bool {
-  match given {
+// What each hint says of the trails.
+pub spec fn is_true(given: Hint, trails: [Trail], selected: Size) -> Bool {
+  selected < trails.size and match given {
     :bad_print(place, at, conflict) => place < trails.size
       and conflicts.is_true(conflict, trails[place].animal, trails[place].prints, at)
       and not rules.could_walk(trails[place].animal, trails[place].prints)
@@ -84,13 +119,21 @@ pub spec fn is_true(given: Hint, trails: [Trail]) -> Bool {
     :too_long(place) =>
       place < trails.size and trails[place].prints.size > trails[place].animal.print_count
     :misplaced(pair) => pair.is_true(trails)
-    :not_begun | :next_print(_) | :finished => true
+    :not_begun => is_faultless(trails) and trails[selected].prints.size == 0
+    :next_print(_) => is_faultless(trails)
+      and 0 < trails[selected].prints.size < trails[selected].animal.print_count
+    :finished => is_faultless(trails)
+      and rules.is_in_order(trails)
+      and trails[selected].prints.size == trails[selected].animal.print_count
   }
 }
 
 pub fn hint(account: Tracing, selected: Size) -> Hint {
   require selected < account.trails.size
-  claim is_true(result, account.trails)
+  claim is_true(result, account.trails, selected)
+
+  // A mistake in the trails comes before one in their order.
+  claim if result is :misplaced(_) { is_faultless(account.trails) }
   claim if result is :next_print(crossed) { crossed == ruled_out(account, selected) }
 
   if fault(account.trails) is some(found) { return found }
@@ -105,6 +148,11 @@ pub fn hint(account: Tracing, selected: Size) -> Hint {
 
 // Returns something wrong with the trails that no order of arrival would mend.
 fn fault(trails: [Trail]) -> Hint? {
+  claim if result is none { is_faultless(trails) }
+  claim if result is some(found) {
+    found is :bad_print(_, _, _) | :circle(_) | :too_long(_) and is_true(found, trails, 0)
+  }
+
   for place, trail in trails {
     if conflicts.first_conflict(trail.animal, trail.prints) is some((at, conflict)) {
       return :bad_print(place, at, conflict)

@@ -26,6 +26,11 @@ pub fn Tracing.new(take slab: Slab) -> Tracing {
   Tracing { slab, trails }
 }
 
+// The print is on the slab, and in no trail.
+pub spec fn Tracing.is_free(self, print: Print) -> Bool {
+  @slab.prints.has(print) and every trail in @trails { not trail.prints.has(print) }
+}
+
 pub fn Tracing.owner(self, print: Print) -> Owner? {
   claim (result is none) == every trail in @trails { not trail.prints.has(print) }
   claim if result is some(owner) {
