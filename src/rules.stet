@@ -1,5 +1,5 @@
 // The rules of the puzzle, as terms for claims. The program doesn't run any of this.
-import ./slab { Animal, Gait, Print, Step, Trail, step_between }
+import ./slab { Animal, Gait, Print, Slab, Step, Trail, step_between }
 
 // The step that landed on the print at this position.
 pub spec fn step_onto(prints: [Print], at: Int) -> Step? {
@@ -77,4 +77,25 @@ pub spec fn explains(trails: [Trail], prints: [Print]) -> Bool {
       trail.prints.size == trail.animal.print_count and could_walk(trail.animal, trail.prints)
     })
     and is_in_order(trails)
+}
+
+// The trails are made of the slab's prints, each used once at most, and each animal has one.
+pub spec fn is_account_of(trails: [Trail], slab: Slab) -> Bool {
+  shares_no_print(trails)
+    and (every trail in trails {
+      every print in trail.prints { slab.prints.has(print) }
+    })
+    and trails.size == slab.animals.size
+    and every animal in slab.animals {
+      any trail in trails { trail.animal == animal }
+    }
+}
+
+pub spec fn is_explanation(trails: [Trail], slab: Slab) -> Bool {
+  is_account_of(trails, slab) and explains(trails, slab.prints)
+}
+
+// The slab doesn't list a print or an animal twice.
+pub spec fn has_no_repeats(slab: Slab) -> Bool {
+  slab.prints.all_distinct(print => print) and slab.animals.all_distinct(animal => animal)
 }
