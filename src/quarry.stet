@@ -1,6 +1,7 @@
 // Makes slabs, by walking animals across fresh mud. A number always gives the same slab.
 import random { Rng }
 import ./order
+import ./rules
 import ./slab { Animal, Gait, Heading, Print, Slab, Species, Spot, Step, Trail, step_between }
 import ./solver
 
@@ -32,16 +33,33 @@ table level(number: SlabNumber) -> Level {
 }
 
 pub fn dig(number: SlabNumber) -> Slab {
+  claim rules.has_one_explanation(result)
+  claim result.prints.size >= 24 and rules.is_stacked_properly(result.prints)
+
   var rng = random.new(number)
   loop {
     trails = trample(edit rng, level(number)) else continue
     jumble = jumbled(edit rng, trails)
-    if jumble.prints.size >= min_prints and solver.explanations(jumble).size == 1 { return jumble }
+    if jumble.prints.size >= min_prints and is_solvable_one_way(jumble) { return jumble }
   }
+}
+
+fn is_solvable_one_way(jumble: Slab) -> Bool {
+  claim if result { rules.has_one_explanation(jumble) }
+
+  [only] = solver.explanations(jumble) else return false
+  prove rules.is_explanation(only, jumble)
+  prove every other: List<Trail> {
+    if rules.is_explanation(other, jumble) { other == only }
+  }
+
+  true
 }
 
 // Hides which print is whose, and who came first.
 fn jumbled(edit rng: Rng, trails: [Trail]) -> Slab {
+  claim is_permutation(result.prints, trails.flat_map(trail => trail.prints))
+
   prints = trails.flat_map(trail => trail.prints)
   arrivals = trails.map(trail => trail.animal)
   var animals = copy arrivals
@@ -54,10 +72,16 @@ fn jumbled(edit rng: Rng, trails: [Trail]) -> Slab {
 
 // Returns a trail for each animal, in order of arrival.
 fn trample(edit rng: Rng, level: Level) -> List<Trail>? {
+  claim if result is some(made) {
+    rules.is_stacked_properly(made.flat_map(trail => trail.prints))
+  }
+
   cast = rng.sample(Species.all, level.gait_sizes.size)
   var gait_sizes = copy level.gait_sizes, trails = List<Trail>()
   rng.shuffle(edit gait_sizes)
   for place, species in cast {
+    invariant rules.is_stacked_properly(trails.flat_map(trail => trail.prints))
+
     var trail = try audition(edit rng, trails, species, gait_sizes[place])
     for edit step in trail.animal.gait[min(level.noted_steps, gait_sizes[place])..] { step = none }
     trails.push(trail)
@@ -69,9 +93,16 @@ fn trample(edit rng: Rng, level: Level) -> List<Trail>? {
 // Chooses the next animal's trail. It treads on the animal before it, so that the stamps settle the
 // whole order of arrival.
 fn audition(edit rng: Rng, earlier: [Trail], species: Species, gait_size: Size) -> Trail? {
+  proved require rules.is_stacked_properly(earlier.flat_map(trail => trail.prints))
+  claim if result is some(chosen) {
+    rules.is_stacked_properly(earlier.flat_map(trail => trail.prints) + chosen.prints)
+  }
+
   mud = earlier.flat_map(trail => trail.prints)
   var candidates = List<Trail>()
   for _ in 0..max_walks {
+    invariant every candidate in candidates { rules.is_stacked_properly(mud + candidate.prints) }
+
     trail = cross(edit rng, mud, species, random_steps(edit rng, gait_size)) else continue
     if earlier.last() is some(previous) and order.stamp(trail, previous) is none { continue }
     if trail.prints.count(print => print.is_on_top) > max_trail_stamps { continue }
@@ -121,19 +152,43 @@ fn random_steps(edit rng: Rng, count: Size) -> List<Step> {
 // Walks an animal in over one edge of the slab, until it leaves by another or the same. Returns
 // none if that trail is too short or too long, or would put a third print on a spot.
 fn cross(edit rng: Rng, mud: [Print], species: Species, steps: [Step]) -> Trail? {
+  proved require rules.is_stacked_properly(mud)
+  claim if result is some(trail) { rules.is_stacked_properly(mud + trail.prints) }
+
   var next: Print? = entrance(edit rng, species, steps[steps.size - 1]), prints = List<Print>()
   while next is some(print) {
+    invariant rules.is_stacked_properly(mud + prints)
+
     beneath =
       mud.count(other => other.spot == print.spot) + prints.count(other => other.spot == print.spot)
     if beneath == 2 or prints.size == max_trail_prints { return none }
     next = print.after(steps[prints.size % steps.size])
-    prints.push(Print { ..print, is_on_top: beneath == 1 })
+    stamped = Print { ..print, is_on_top: beneath == 1 }
+    proof stacks_one_more(mud + prints, stamped)
+    prove mud + (prints + [stamped]) == (mud + prints) + [stamped]
+    prints.push(stamped)
   }
 
   // Every step is seen at least twice.
   if prints.size < max(min_trail_prints, 2 * steps.size + 1) { return none }
   gait: Gait = steps.map(step => some(step))
   Trail { animal: Animal { species, gait, print_count: prints.size }, prints }
+}
+
+proof fn stacks_one_more(mud: [Print], new: Print) {
+  require rules.is_stacked_properly(mud)
+  require mud.count(other => other.spot == new.spot) != 2
+  require new.is_on_top == (mud.count(other => other.spot == new.spot) == 1)
+  claim rules.is_stacked_properly(mud + [new])
+
+  prove mud.count(other => other.spot == new.spot)
+    == mud.count(other => other.spot == new.spot and other.is_on_top)
+      + mud.count(other => other.spot == new.spot and not other.is_on_top)
+
+  if mud.first_where(other => other.spot == new.spot) is some(first) {
+    prove mud.count(other => other.spot == new.spot and not other.is_on_top) == 1
+    prove mud.count(other => other.spot == new.spot and other.is_on_top) == 0
+  }
 }
 
 // Returns a print that this step could land on from off the slab.

@@ -74,10 +74,22 @@ fn check_slab(jumble: Slab) {
   truth = solver.explanations(jumble)[0]
   expect traced(jumble, truth).is_explained()
   expect truth.map(trail => trail.animal) != jumble.animals
-  for trail in truth {
-    first = trail.prints[0]
-    expect first.spot.ahead(first.heading, -slab.max_stride) is none
-  }
+  expect 3 <= jumble.animals.size <= 5
+  expect Set.of(jumble.animals.map(animal => animal.species)).size == jumble.animals.size
+  for trail in truth { check_trail(trail) }
+}
+
+// The steps of its gait just before its first print and just after its last cross the slab's edge.
+fn check_trail(trail: Trail) {
+  Trail { animal, prints } = trail
+  size = animal.gait.size
+  steps = List.filled_by(prints.size - 1, at => {
+    step_between(prints[at], prints[at + 1]) else panic("a true trail is made of steps")
+  })
+
+  expect steps.size >= 2 * size and steps.all(step => step.turn.abs() <= 2)
+  expect prints[0].spot.ahead(prints[0].heading, -steps[size - 1].stride) is none
+  expect prints[steps.size].after(steps[steps.size % size]) is none
 }
 
 test "each of the first slabs has dozens of prints and one explanation" {

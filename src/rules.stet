@@ -99,3 +99,19 @@ pub spec fn is_explanation(trails: [Trail], slab: Slab) -> Bool {
 pub spec fn has_no_repeats(slab: Slab) -> Bool {
   slab.prints.all_distinct(print => print) and slab.animals.all_distinct(animal => animal)
 }
+
+pub spec fn has_one_explanation(slab: Slab) -> Bool {
+  any truth: List<Trail> {
+    is_explanation(truth, slab) and every other: List<Trail> {
+      if is_explanation(other, slab) { other == truth }
+    }
+  }
+}
+
+// A spot has one print, or two of which one is on top of the other. Only this can be drawn.
+pub spec fn is_stacked_properly(prints: [Print]) -> Bool {
+  every print in prints {
+    prints.count(other => other.spot == print.spot and not other.is_on_top) == 1
+      and prints.count(other => other.spot == print.spot and other.is_on_top) <= 1
+  }
+}
