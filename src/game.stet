@@ -3,6 +3,7 @@ import ./cursor { Cursor }
 import ./hints { Hint }
 import ./order
 import ./quarry { SlabNumber }
+import ./rules
 import ./slab { Heading, Print, Species, Trail }
 import ./tracing { End, Tracing }
 
@@ -30,6 +31,15 @@ pub type Game {
   pub dance_ticks: Size = 0,
   past: List<Frozen<Snapshot>> = [],
 }
+  claim rules.has_one_explanation(@tracing.slab)
+  claim @selected < @tracing.trails.size
+  // The slab never changes, even by an undo.
+  claim every method { @tracing.slab == old @tracing.slab }
+  claim every earlier in @past {
+    earlier.tracing.slab == @tracing.slab and earlier.selected < earlier.tracing.trails.size
+  }
+  // A hint that's showing is the one for the trails and the animal as they are now.
+  claim if @hint is some(shown) { shown == hints.hint(@tracing, @selected) }
 
 pub fn Game.new(number: SlabNumber) -> Game {
   jumble = quarry.dig(number)
@@ -63,6 +73,8 @@ pub fn Game.act(edit self, action: Action) {
 }
 
 fn Game.apply(edit self, action: Action) {
+  proved require action is :move(_) or @hint is none
+
   match action {
     :move(heading) => @cursor = @cursor.moved(@tracing.slab, heading)
     :select_later(places) => {
@@ -84,6 +96,8 @@ fn Game.go_to_trail_end(edit self) {
 }
 
 fn Game.link(edit self, end: End) {
+  proved require @hint is none
+
   print = @print_at_cursor() else fail Refusal.no_print
   if @tracing.owner(print) is some(owner) {
     fail Refusal.taken(@tracing.trails[owner.place].animal.species)
@@ -93,6 +107,8 @@ fn Game.link(edit self, end: End) {
 }
 
 fn Game.unlink_last(edit self) {
+  proved require @hint is none
+
   size = @trail().prints.size
   if size == 0 { fail Refusal.empty_trail }
   @tracing.trim(@selected, 0, size - 1)
@@ -107,6 +123,8 @@ fn Game.owner_at_cursor(self) -> tracing.Owner {
 // Frees the print at the cursor and those after it. A trail's first print comes off alone, since it
 // may have just been linked there by mistake.
 fn Game.cut(edit self) {
+  proved require @hint is none
+
   owner = @owner_at_cursor()
   if owner.at == 0 {
     @tracing.trim(owner.place, 1, @tracing.trails[owner.place].prints.size)
@@ -116,12 +134,16 @@ fn Game.cut(edit self) {
 }
 
 fn Game.take_trail(edit self) {
+  proved require @hint is none
+
   owner = @owner_at_cursor()
   if owner.place == @selected { fail Refusal.own_trail }
   @tracing.swap_trails(@selected, owner.place)
 }
 
 fn Game.arrive_at(edit self, place: Int) {
+  proved require @hint is none
+
   if 0 <= place < @tracing.trails.size {
     @tracing.swap_arrivals(@selected, place)
     @selected = place
@@ -129,6 +151,8 @@ fn Game.arrive_at(edit self, place: Int) {
 }
 
 fn Game.undo(edit self) {
+  proved require @hint is none
+
   last = @past.pop() else fail Refusal.nothing_to_undo
   @tracing = last.tracing
   @selected = last.selected

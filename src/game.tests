@@ -4,6 +4,7 @@ import ./wording
 // The animals are Dasher, Mudpup and Tallneck, in that order.
 fn small_game() -> Game { game_of(Tracing.new(slab_of(crossroads()))) }
 
+// Unlike a slab from the quarry, one that's made by hand needn't have just one explanation.
 fn game_of(take account: Tracing) -> Game {
   Game { number: 1, cursor: Cursor.on(account.slab, account.slab.prints[0]), tracing: account }
 }

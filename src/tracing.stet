@@ -15,6 +15,8 @@ pub type Tracing { pub readonly slab: Slab, pub readonly trails: List<Trail> }
   claim every animal in @slab.animals {
     any trail in @trails { trail.animal == animal }
   }
+  // Nothing that the player does changes the slab.
+  claim every method { @slab == old @slab }
 
 // Where a print is: its trail's place in the order of arrival, and its position in that trail.
 pub data Owner { place: Size, at: Size }
@@ -102,6 +104,7 @@ pub fn Tracing.has_every_print(self) -> Bool {
 
 pub fn Tracing.is_explained(self) -> Bool {
   claim result == rules.explains(@trails, @slab.prints)
+  claim result == rules.is_explanation(@trails, @slab)
 
   @has_every_print()
     and @trails.all(trail => is_finished(trail))
