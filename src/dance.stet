@@ -24,16 +24,55 @@ pub data Beat { figure: Figure, poses: List<Pose> }
 const courtesy = 2
 const twirl_beats = 2
 
+// In this figure, the animal at this place steps on its `count` prints in order, one on each beat
+// from `entrance` on, and takes no other step.
+pub spec fn walks_from(
+  beats: [Beat],
+  figure: Figure,
+  place: Int,
+  count: Int,
+  entrance: Int,
+) -> Bool {
+  0 <= entrance <= beats.size - count and every now, beat in beats {
+    0 <= place < beat.poses.size
+      and if entrance <= now < entrance + count {
+        beat.figure == figure and beat.poses[place] is :step(at) and at == now - entrance
+      } else {
+        beat.figure != figure or beat.poses[place] is not :step(_)
+      }
+  }
+}
+
+pub spec fn walks(beats: [Beat], figure: Figure, place: Int, count: Int) -> Bool {
+  any entrance in 0..=beats.size { walks_from(beats, figure, place, count, entrance) }
+}
+
 // The trails have to be in order of arrival.
 pub fn choreograph(trails: [Trail]) -> List<Beat> {
-  retrace(:arrivals, trails, entrances(trails))
-    + retrace(:together, trails, List.filled(trails.size, 0))
-    + curtain_call(trails.size)
+  claim every place, trail in trails { walks(result, :arrivals, place, trail.prints.size) }
+  claim every place, trail in trails { walks(result, :together, place, trail.prints.size) }
+
+  starts = entrances(trails)
+  arrivals = retrace(:arrivals, trails, starts)
+  spec second_start = arrivals.size
+  beats =
+    arrivals + retrace(:together, trails, List.filled(trails.size, 0)) + curtain_call(trails.size)
+  prove every place, trail in trails {
+    walks_from(beats, :arrivals, place, trail.prints.size, starts[place])
+  }
+
+  prove every place, trail in trails {
+    walks_from(beats, :together, place, trail.prints.size, second_start)
+  }
+
+  beats
 }
 
 // Returns the beat on which each animal comes in. It's as early as the stamped prints allow, so
 // that several animals are usually on the slab at once.
 fn entrances(trails: [Trail]) -> List<Int> {
+  claim result.size == trails.size and every beat in result { beat >= 0 }
+
   var beats = List<Int>()
   for place, trail in trails {
     var entrance = if beats.last() is some(previous) { previous + courtesy } else { 1 }
@@ -52,6 +91,12 @@ fn entrances(trails: [Trail]) -> List<Int> {
 }
 
 fn retrace(figure: Figure, trails: [Trail], entrances: [Int]) -> List<Beat> {
+  proved require entrances.size == trails.size and every beat in entrances { beat >= 0 }
+  claim every beat in result { beat.figure == figure and beat.poses.size == trails.size }
+  claim every place, trail in trails {
+    walks_from(result, figure, place, trail.prints.size, entrances[place])
+  }
+
   var end = 0
   for place, trail in trails { end = max(end, entrances[place] + trail.prints.size) }
   List.filled_by(end + twirl_beats, beat => Beat {
@@ -67,6 +112,8 @@ fn pose(trail: Trail, beats_since_entrance: Int) -> Pose {
 
 // They line up, bow in their order of arrival, and then bow twice together.
 fn curtain_call(count: Size) -> List<Beat> {
+  claim every beat in result { beat.figure is :curtain_call and beat.poses.size == count }
+
   standing = List.filled(count, Pose.lined_up)
   bowing = List.filled(count, Pose.bow)
   var rows: List<List<Pose>> = [standing, standing]

@@ -5,6 +5,7 @@ import ./dance { Beat, Figure, Pose }
 import ./field_notes
 import ./layout { Layout }
 import ./palette
+import ./rules
 import ./slab { Trail }
 import ./sprites { Stance }
 import ./threads
@@ -23,6 +24,8 @@ type Pixel = (Int, Int)
 
 // Returns the figure that's being danced. The dance repeats for as long as it's watched.
 pub fn draw(edit frame: Frame, at: Layout, account: Tracing, ticks: Size) -> Figure {
+  proved require rules.is_explanation(account.trails, account.slab)
+
   beats = dance.choreograph(account.trails)
   count = ticks / ticks_per_beat
   beat = beats[count % beats.size]
@@ -104,6 +107,14 @@ fn line_up(at: Layout, place: Size, count: Size) -> Pixel {
 }
 
 fn Dancer.ground(self, at: Layout, pose: Pose) -> Pixel? {
+  // A step lands just below the middle of its print.
+  claim if pose is :step(landed) {
+    landed < @trail.prints.size
+      and result is some((x, y))
+      and x == at.cell(@trail.prints[landed].spot).0
+      and y == 2 * at.cell(@trail.prints[landed].spot).1 + 2
+  }
+
   if pose is :lined_up | :bow { return @line_up }
   print = try passed(@trail, pose).last()
   (column, row) = at.cell(print.spot)

@@ -8,6 +8,7 @@ import ./game { Game }
 import ./guide
 import ./layout { Layout }
 import ./palette
+import ./rules
 import ./stage
 import ./wording
 
@@ -112,6 +113,8 @@ fn clear(edit frame: Frame, top: Int) {
 }
 
 fn draw_dance(edit frame: Frame, at: Layout, game: Game) {
+  proved require rules.is_explanation(game.tracing.trails, game.tracing.slab)
+
   figure = stage.draw(edit frame, at, game.tracing, game.dance_ticks)
   draw_message(edit frame, at, wording.caption(figure), palette.strong)
   draw_keys(edit frame, at, [
@@ -123,6 +126,8 @@ fn draw_dance(edit frame: Frame, at: Layout, game: Game) {
 }
 
 fn draw_puzzle(edit frame: Frame, at: Layout, game: Game) {
+  proved require not rules.is_explanation(game.tracing.trails, game.tracing.slab)
+
   board.draw(edit frame, at, game)
   field_notes.draw(edit frame, at, game.tracing.trails, game.selected)
   if game.refusal is some(reason) {
