@@ -199,3 +199,17 @@ test "a hint counts the prints that are open and crossed out, and words each cro
   game.act_on(crossroads()[1].prints[3], :link(:last))
   expect game.ask().starts_with("No free print can come next")
 }
+
+test "undo selects the animal that was selected before the change" {
+  var game = with_dasher_traced()
+  game.act(:arrive_later(1))
+  game.act(:select_later(1))
+  game.act(:undo)
+  expect game.trail().animal.species is :dasher
+}
+
+test "a hint on a wrong link describes that print, and not another of the trail" {
+  var game = with_dasher_traced()
+  game.act_on(crossroads()[1].prints[0], :link(:last))
+  expect game.ask() == "Foot: Dasher has claws, and this print has pads."
+}

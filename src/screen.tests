@@ -136,11 +136,13 @@ fn read_steps(words: Str, unknown: Str) -> List<Step?> {
 
 fn number_in(word: Str) -> Int { word.to_int() else panic("{word} isn't a number") }
 
-fn Screen.note(self, row: Int) -> Text {
+pub fn text_of(cells: [Cell]) -> Text {
   var line = ""
-  for cell in @cells[row][@notes_left()..] { line.push_char(cell.char) }
+  for cell in cells { line.push_char(cell.char) }
   line.trim()
 }
+
+fn Screen.note(self, row: Int) -> Text { text_of(@cells[row][@notes_left()..]) }
 
 // Returns the cards from the top down.
 pub fn Screen.cards(self) -> List<Card> {

@@ -113,3 +113,32 @@ test "a hop goes from one print toward the next, and never past it" (from: (u8, 
   expect path.all(pixel => min(start.0, end.0) <= pixel.0 <= max(start.0, end.0))
   expect path.all(pixel => min(start.1, end.1) - 2 <= pixel.1 <= max(start.1, end.1))
 }
+
+test "late in a beat, an animal is in the air on its way to its next print" {
+  var player = solved(1, screen.sizes[2])
+  trail = player.truth()[0]
+  coat = palette.coat(trail.animal.species)
+
+  // The first animal comes in on beat 1, and has the slab to itself until beat 3.
+  shown = Screen(player.watch(2 * ticks_per_beat - 1))
+  [from, to] = trail.prints[..2].map(print => shown.middle(print.spot)) else panic("there are two")
+  seen = painted(shown).filter((_, color) => color == coat).keys()
+  feet = seen.map(pixel => pixel.1).max() else panic("it isn't drawn")
+  middle = seen.sum(pixel => pixel.0) / seen.size
+  gap = (middle - to.0).abs() + (feet - 2 * to.1 - 2).abs()
+  expect gap < (middle - from.0).abs() + (feet - 2 * from.1 - 2).abs()
+}
+
+test "beside the dance, each gait is shown whole, with the step that was just taken picked out" {
+  var player = solved(4, screen.sizes[0])
+  landings = player.landings(:together)
+  for place, trail in player.truth() {
+    for at in 1..trail.prints.size {
+      taken = slab.step_between(trail.prints[at - 1], trail.prints[at]) else panic("it's a step")
+      line = landings[at].cells[3 + 4 * place][landings[at].notes_left()..]
+      gait = screen.text_of(line).words().map(word => screen.read_step(word))
+      expect gait.size == trail.animal.gait.size and gait[(at - 1) % gait.size] == taken
+      expect screen.read_step(screen.text_of(line.filter(cell => cell.style.reverse))) == taken
+    }
+  }
+}

@@ -1,5 +1,6 @@
 import random
 import ./dance
+import ./game { Action }
 import ./player { Player, message }
 import ./quarry { SlabNumber }
 import ./screen { Screen }
@@ -188,4 +189,43 @@ test "a hint about one print marks it once the cursor has left, and says so" {
   expect Screen(away).marks().filter(mark => mark.tag == '!').map(mark => mark.print) == [subject]
   expect message(away) == message(at_print).replace(":", ", at the !:")
   expect player.go_to(subject).runs() == at_print.runs() and not at_print.text().contains("!")
+}
+
+test "each key for changing trails does what README.md says" {
+  (key, action) = each(
+    (" ", Action.link(:last)),
+    ("\r", Action.link(:last)),
+    ("b", Action.link(:first)),
+    ("\x7f", Action.unlink_last),
+    ("x", Action.cut),
+    ("t", Action.take_trail),
+    ("u", Action.undo),
+  )
+  var player = Player.new(1)
+  truth = player.truth()
+  _ = player.trace(truth[0], 3)
+  _ = player.trace(truth[1], 3)
+  _ = player.press("[]")
+
+  // The cursor is on a print of another trail, or on a free one.
+  _ = player.go_to(truth[each(0, 2)].prints[1])
+  var expected = copy player.app.game
+  expected.act(action)
+  _ = player.press(key)
+  expect player.app.game == expected
+}
+
+test "q asks first in the guide too, and on a screen that's too small" {
+  var player = Player.new(1)
+  expect message(player.press(" ?q")).starts_with("Quit?")
+  player.session.resize((40, 10))
+  expect player.press("").text().contains("Press y to quit.") and not player.session.has_quit()
+  expect player.press("n").text().contains("Enlarge the window.")
+}
+
+test "q doesn't ask once the slab is explained" {
+  var player = Player.new(1)
+  _ = player.solve()
+  _ = player.press("q")
+  expect player.session.has_quit()
 }
