@@ -70,7 +70,6 @@ pub proof fn right_print_is_never_crossed_out(
   }
 
   if hints.with_link(account.trails, selected, next) returns linked {
-    prove is_right_so_far(linked, truth, places, starts)
     right_link_is_never_ruled_out(linked, selected, account.slab.prints, truth, places, starts)
   }
 }

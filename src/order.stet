@@ -62,10 +62,6 @@ pub fn circle_from(trails: [Trail], place: Size) -> List<Size>? {
   claim if result is some(places) { is_circle(trails, places) and places[0] == place }
   claim (result is not none) == is_in_a_circle(trails, place)
 
-  prove every places: List<Size> {
-    if is_circle(trails, places) and places[0] == place { leads_back(trails, [place], places) }
-  }
-
   close_chain(trails, [place])
 }
 
@@ -85,11 +81,6 @@ spec fn rest_of(way: [Size]) -> [Size] {
   way[way.find_last_where(place => place == way[1]) else 1..]
 }
 
-proof fn rest_leads_back(trails: [Trail], chain: [Size], way: [Size]) {
-  require leads_back(trails, chain, way) and way[1] != chain[0]
-  claim leads_back(trails, chain + [way[1]], rest_of(way))
-}
-
 fn close_chain(trails: [Trail], chain: [Size]) -> List<Size>? {
   proved require chain.size > 0 and is_chain(trails, chain)
   claim if result is some(places) { is_circle(trails, places) and places[0] == chain[0] }
@@ -103,12 +94,11 @@ fn close_chain(trails: [Trail], chain: [Size]) -> List<Size>? {
       if leads_back(trails, chain, way) { way[1] >= next }
     }
 
+    // A way back that begins with this step gives one for the longer chain, which is searched next.
     prove every way: List<Size> {
       if leads_back(trails, chain, way) and way[1] == next and next != chain[0] {
         leads_back(trails, chain + [next], rest_of(way))
       }
-    } by {
-      rest_leads_back(trails, chain, way)
     }
 
     if next == last or stamp(trails[last], trails[next]) is none { continue }

@@ -49,9 +49,6 @@ fn is_solvable_one_way(jumble: Slab) -> Bool {
 
   [only] = solver.explanations(jumble) else return false
   prove rules.is_explanation(only, jumble)
-  prove every other: List<Trail> {
-    if rules.is_explanation(other, jumble) { other == only }
-  }
 
   true
 }
@@ -157,15 +154,12 @@ fn cross(edit rng: Rng, mud: [Print], species: Species, steps: [Step]) -> Trail?
 
   var next: Print? = entrance(edit rng, species, steps[steps.size - 1]), prints = List<Print>()
   while next is some(print) {
-    invariant rules.is_stacked_properly(mud + prints)
-
     beneath =
       mud.count(other => other.spot == print.spot) + prints.count(other => other.spot == print.spot)
     if beneath == 2 or prints.size == max_trail_prints { return none }
     next = print.after(steps[prints.size % steps.size])
     stamped = Print { ..print, is_on_top: beneath == 1 }
     proof stacks_one_more(mud + prints, stamped)
-    prove mud + (prints + [stamped]) == (mud + prints) + [stamped]
     prints.push(stamped)
   }
 
@@ -175,6 +169,7 @@ fn cross(edit rng: Rng, mud: [Print], species: Species, steps: [Step]) -> Trail?
   Trail { animal: Animal { species, gait, print_count: prints.size }, prints }
 }
 
+// A print may land on an empty spot, or on top of a single print.
 proof fn stacks_one_more(mud: [Print], new: Print) {
   require rules.is_stacked_properly(mud)
   require mud.count(other => other.spot == new.spot) != 2

@@ -18,6 +18,7 @@ pub fn explanations(slab: Slab) -> List<List<Trail>> {
 
   var choices = List<Trail>(), found = List<List<Trail>>()
   for done, animal in slab.animals {
+    // The choices are the whole trails of the animals so far: no others, and none is missing.
     invariant every choice in choices { is_choice(choice, slab) }
     invariant every whole: Trail {
       if is_whole(whole, slab.prints) and slab.animals[..done].has(whole.animal) {

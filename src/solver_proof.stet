@@ -54,10 +54,7 @@ proof fn joined_prints_are_distinct(trails: [Trail]) {
   require rules.shares_no_print(trails)
   claim all_prints(trails).all_distinct(print => print)
 
-  if trails.size > 0 {
-    joined_prints_are_distinct(trails[..trails.size - 1])
-    joined_prints(trails[..trails.size - 1])
-  }
+  if trails.size > 0 { joined_prints_are_distinct(trails[..trails.size - 1]) }
 }
 
 // As many different prints as the slab has are all of its prints, and so too for the animals.
@@ -85,6 +82,4 @@ proof fn explanation_is_full_lineup(trails: [Trail], slab: Slab) {
 proof fn beginning_can_be_walked(animal: Animal, whole: [Print], begun: [Print]) {
   require rules.could_walk(animal, whole) and begun.is_prefix_of(whole)
   claim rules.could_walk(animal, begun)
-
-  prove every at in 1..begun.size { rules.step_onto(begun, at) == rules.step_onto(whole, at) }
 }
