@@ -17,6 +17,7 @@
 4. While my trails are right so far, no hint rules out a right link.
 5. Every slab that I'm given can be explained, and in only one way.
 6. In the dance, each animal steps on the prints of its own trail, in the order that it made them.
+7. The screen shows the slab, my trails and the cards as they really are.
 
 ## Other rules that a player would notice
 - A trail has to have the number of prints on its animal's card. A longer one can be drawn.
