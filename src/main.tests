@@ -58,3 +58,22 @@ test "colors are used only if the terminal has enough of them" {
   expect main() == 0
   expect Stdout.out.contains("48;5;") == (name != "xterm") and not Stdout.out.contains("41m")
 }
+
+test "Backspace unlinks on a terminal that sends it as Ctrl-H" {
+  run_as_written()
+  Stdin.after(1s, "  ")
+  Stdin.after(2s, "\x08")
+  Stdin.after(3s, "qy")
+  expect main() == 0
+  (_, some(after_link)) = Stdout.out.cut_bytes("1/8") else panic("nothing was linked")
+  expect after_link.contains("0/8")
+}
+
+test "Shift-Tab chooses the previous animal on the Linux console, which sends it as Esc and Tab" {
+  run_as_written()
+  Stdin.after(1s, " ")
+  Stdin.after(2s, "\x1b\t")
+  Stdin.after(3s, "q")
+  expect main() == 0
+  expect Stdout.out.contains("▶ 3") and not Stdout.out.contains("▶ 2")
+}
