@@ -77,3 +77,31 @@ test "Shift-Tab chooses the previous animal on the Linux console, which sends it
   expect main() == 0
   expect Stdout.out.contains("▶ 3") and not Stdout.out.contains("▶ 2")
 }
+
+// Returns all that's drawn when this key is pressed on the first slab, with a trail begun.
+fn drawn_with(key: Str) -> List<u8> {
+  Stdout.out.clear()
+  Stdin.after(1s, "  sss")
+  Stdin.after(2s, key)
+  Stdin.after(3s, "\x03")
+  _ = main()
+  Stdout.out
+}
+
+// The forms are those of terminfo's xterm, vt100 and linux.
+test "a key does the same, in whichever form the terminal sends it" {
+  run_as_written()
+  (usual, other) = each(
+    ("\x1b[A", "\x1bOA"),
+    ("\x1b[B", "\x1bOB"),
+    ("\x1b[C", "\x1bOC"),
+    ("\x1b[D", "\x1bOD"),
+    ("\r", "\x1bOM"),
+    ("\x7f", "\x08"),
+    ("\x1b[Z", "\x1b\t"),
+  )
+  expected = drawn_with(usual)
+  expect expected != drawn_with("z")
+  is_same = drawn_with(other) == expected
+  expect is_same
+}
