@@ -23,11 +23,7 @@ const time_to_stop = 5s
 // Among 16 colors, the mud and several things on it are all the same red, so none are used.
 fn screen_options() -> ui.Options {
   palette = ScreenIo.palette()
-  ui.Options {
-    uses_mouse: false,
-    uses_alt: false,
-    palette: if palette is :ansi16 { :no_color } else { palette },
-  }
+  ui.Options { uses_mouse: false, palette: if palette is :ansi16 { :no_color } else { palette } }
 }
 
 // Takes over the terminal, runs the view until it ends, and then puts the terminal back.

@@ -46,10 +46,10 @@ fn read_keys(edit game: Game) {
   if ui.is_pressed(:down) or is_typed('s') { game.act(:move(:south)) }
   if ui.is_pressed(:right) or is_typed('d') { game.act(:move(:east)) }
   if ui.is_pressed(:tab) { game.act(:select_later(1)) }
-  if ui.is_pressed(:tab, mods: :shift) { game.act(:select_later(-1)) }
+  if is_shift_tab_pressed() { game.act(:select_later(-1)) }
   if is_typed(' ') or ui.is_pressed(:enter) { game.act(:link(:last)) }
   if is_typed('b') { game.act(:link(:first)) }
-  if ui.is_pressed(:backspace) { game.act(:unlink_last) }
+  if is_backspace_pressed() { game.act(:unlink_last) }
   if is_typed('x') { game.act(:cut) }
   if is_typed('t') { game.act(:take_trail) }
   if is_typed('[') { game.act(:arrive_later(-1)) }
@@ -63,6 +63,16 @@ fn run_dance(edit game: Game) {
 }
 
 fn is_typed(key: Char) -> Bool { ui.is_pressed(:char(key)) }
+
+// Some terminals send Ctrl-H for this.
+fn is_backspace_pressed() -> Bool {
+  ui.is_pressed(:backspace) or ui.is_pressed(:char('h'), mods: :ctrl)
+}
+
+// The Linux console sends Alt-Tab for this.
+fn is_shift_tab_pressed() -> Bool {
+  ui.is_pressed(:tab, mods: :shift) or ui.is_pressed(:tab, mods: :alt)
+}
 
 // Ctrl-C and Ctrl-Z don't count, so that they still work.
 fn is_any_key_pressed() -> Bool {
