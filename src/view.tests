@@ -229,3 +229,10 @@ test "q doesn't ask once the slab is explained" {
   _ = player.press("q")
   expect player.session.has_quit()
 }
+
+test "Shift-Tab and Ctrl-H close the guide, and answer the question on quitting" {
+  var player = Player.new(1)
+  before = player.press(" ")
+  _ = player.press(each("?", "q"))
+  expect player.press(each("\x1b[Z", "\x08")).text() == before.text()
+}
