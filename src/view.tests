@@ -236,3 +236,28 @@ test "Shift-Tab and Ctrl-H close the guide, and answer the question on quitting"
   _ = player.press(each("?", "q"))
   expect player.press(each("\x1b[Z", "\x08")).text() == before.text()
 }
+
+test "any key closes the guide or the question, and does nothing else" (key: tui.Key) {
+  (opening, quitting) = each(("?", 'q'), ("q", 'y'))
+  mods = each(tui.Mods.all)
+  var player = Player.new(1)
+  _ = player.press(" ")
+  before = player.app
+  _ = player.press(opening)
+  player.session.send_event(:key(key, mods))
+  _ = player.press("")
+
+  // These keys have a job of their own there.
+  if (key, mods) == (:char(quitting), :plain) { return }
+  if key is :char('c' | 'l' | 'z') and mods is :ctrl { return }
+  expect not player.app.is_guide_open and not player.app.is_confirming_quit
+  expect player.app.game == before.game and not player.session.has_quit()
+}
+
+test "Ctrl-C, Ctrl-L and Ctrl-Z are left to the terminal, in the guide and at the question" {
+  var player = Player.new(1)
+  before = player.press(each(" ?", " q"))
+  key = each("\x03", "\x0c", "\x1a")
+  expect player.press(key).runs() == before.runs()
+  expect player.session.has_quit() == (key == "\x03")
+}
