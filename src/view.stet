@@ -74,11 +74,11 @@ fn is_shift_tab_pressed() -> Bool {
   ui.is_pressed(:tab, mods: :shift) or ui.is_pressed(:tab, mods: :alt)
 }
 
-// Ctrl-C and Ctrl-Z don't count, so that they still work.
+// Ctrl-C, Ctrl-L and Ctrl-Z don't count, so that they still quit, redraw and suspend.
 fn is_any_key_pressed() -> Bool {
   var is_pressed = false
   ui.on_event(event => {
-    is_pressed = event is :key(_, :plain)
+    is_pressed = event is :key(_, _) and event is not :key(:char('c' | 'l' | 'z'), :ctrl)
     is_pressed
   })
 
