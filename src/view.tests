@@ -261,3 +261,12 @@ test "Ctrl-C, Ctrl-L and Ctrl-Z are left to the terminal, in the guide and at th
   expect player.press(key).runs() == before.runs()
   expect player.session.has_quit() == (key == "\x03")
 }
+
+test "keys don't close the guide or link a print while the screen is too small to show them" {
+  var player = Player { ..Player.new(1), app: App.new(1) }
+  player.session.resize((79, 24))
+  _ = player.press("\r\r")
+  player.session.resize((80, 24))
+  expect player.press("").text().contains("Long ago")
+  expect player.app.game.tracing.linked_count() == 0
+}
