@@ -270,3 +270,30 @@ test "keys don't close the guide or link a print while the screen is too small t
   expect player.press("").text().contains("Long ago")
   expect player.app.game.tracing.linked_count() == 0
 }
+
+test "on a screen that's too small, no key but q changes anything" {
+  var player = Player.new(1)
+  _ = if each(true, false) { player.solve() } else { player.press(each(" ", " ?", "n p")) }
+  _ = player.watch(1)
+  before = player.app
+  player.session.resize(each((79, 24), (80, 23)))
+  ascii = List.filled_by(128, code => "{Char(u8(code))}")
+  for key in ascii + ["\x1b[A", "\x1b[B", "\x1b[C", "\x1b[D", "\x1b[Z"] {
+    // Ctrl-C and Ctrl-Z still quit and suspend.
+    if key is "q" | "\x03" | "\x1a" { continue }
+    _ = player.press(key)
+    expect player.app == before
+  }
+
+  // The keys work again as soon as there's room.
+  player.session.resize((80, 24))
+  _ = player.press("n")
+  expect player.app != before
+}
+
+test "q quits from a screen that's too small" {
+  var player = Player.new(1)
+  player.session.resize((40, 10))
+  _ = player.press("q")
+  expect player.session.has_quit()
+}
