@@ -36,4 +36,5 @@
 - Each slab keeps its trails and its undo until the player quits. `q` asks first if that would lose
   an unfinished one.
 - The dance repeats until the player leaves it: arrivals one by one, all together, and a bow.
+- While the terminal is too small, the game waits and takes no key but those for quitting.
 - The slab is drawn larger from 104 by 33 on. A terminal with only 16 colors gets none.

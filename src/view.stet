@@ -13,27 +13,34 @@ import ./stage
 import ./wording
 
 pub fn show(edit app: App) {
+  ui.with_size((columns, rows) => {
+    respond(edit app, has_room: Layout.fit(columns, rows) is not none)
+    ui.canvas((edit frame) => draw(edit frame, app))
+  })
+}
+
+// While there's no room to draw the game, it waits, and all that the player can do is quit.
+fn respond(edit app: App, has_room: Bool) {
   if app.is_confirming_quit {
     if is_typed('y') { ui.quit() }
     if is_any_key_pressed() { app.is_confirming_quit = false }
-  } else if app.is_guide_open {
-    if is_typed('q') { ask_to_quit(edit app) }
-    if is_any_key_pressed() { app.is_guide_open = false }
-  } else {
-    if app.game.tracing.is_explained() {
-      run_dance(edit app.game)
-    } else {
-      read_keys(edit app.game)
-    }
-
-    if is_typed('u') { app.game.act(:undo) }
-    if is_typed('n') { app.turn_to(1) }
-    if is_typed('p') { app.turn_to(-1) }
-    if is_typed('?') { app.is_guide_open = true }
-    if is_typed('q') { ask_to_quit(edit app) }
+    return
   }
 
-  ui.canvas((edit frame) => draw(edit frame, app))
+  if is_typed('q') { ask_to_quit(edit app) }
+  if not has_room { return }
+
+  if app.is_guide_open {
+    if is_any_key_pressed() { app.is_guide_open = false }
+    return
+  }
+
+  if app.game.tracing.is_explained() { run_dance(edit app.game) } else { read_keys(edit app.game) }
+
+  if is_typed('u') { app.game.act(:undo) }
+  if is_typed('n') { app.turn_to(1) }
+  if is_typed('p') { app.turn_to(-1) }
+  if is_typed('?') { app.is_guide_open = true }
 }
 
 fn ask_to_quit(edit app: App) {
