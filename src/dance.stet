@@ -43,14 +43,32 @@ pub spec fn walks_from(
   }
 }
 
-pub spec fn walks(beats: [Beat], figure: Figure, place: Int, count: Int) -> Bool {
-  any entrance in 0..=beats.size { walks_from(beats, figure, place, count, entrance) }
+spec fn is_increasing(entrances: [Int]) -> Bool {
+  every place in 1..entrances.size { entrances[place - 1] < entrances[place] }
+}
+
+// Each animal walks its trail, and comes in on a later beat than the one listed before it.
+pub spec fn arrive_in_order(beats: [Beat], trails: [Trail]) -> Bool {
+  any starts: List<Int> {
+    starts.size == trails.size and is_increasing(starts) and every place, trail in trails {
+      walks_from(beats, :arrivals, place, trail.prints.size, starts[place])
+    }
+  }
+}
+
+// Each animal walks its trail, and they all begin on the same beat.
+pub spec fn set_off_together(beats: [Beat], trails: [Trail]) -> Bool {
+  any start in 0..=beats.size {
+    every place, trail in trails {
+      walks_from(beats, :together, place, trail.prints.size, start)
+    }
+  }
 }
 
 // The trails have to be in order of arrival.
 pub fn choreograph(trails: [Trail]) -> List<Beat> {
-  claim every place, trail in trails { walks(result, :arrivals, place, trail.prints.size) }
-  claim every place, trail in trails { walks(result, :together, place, trail.prints.size) }
+  claim arrive_in_order(result, trails)
+  claim set_off_together(result, trails)
 
   starts = entrances(trails)
   arrivals = retrace(:arrivals, trails, starts)
@@ -72,6 +90,7 @@ pub fn choreograph(trails: [Trail]) -> List<Beat> {
 // that several animals are usually on the slab at once.
 fn entrances(trails: [Trail]) -> List<Int> {
   claim result.size == trails.size and every beat in result { beat >= 0 }
+  claim is_increasing(result)
 
   var beats = List<Int>()
   for place, trail in trails {
