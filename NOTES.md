@@ -2,10 +2,21 @@
 
 ## Open questions about the spec
 - **Can two animals be on the slab at once?** The spec has only an order of arrival. Here each
-  animal crosses the whole slab before the next one arrives.
+  animal crosses the whole slab before the next one arrives. The dance is looser: its arrivals
+  overlap, two dancers may share a spot, and when they all set off together, a print on top is often
+  stepped on before the one beneath.
 - **Does the player know the gaits?** On the first slabs the field notes give all of them. On later
   ones, some or all of the steps are missing, and the player works them out.
 - **Is a wrong link refused?** No. The player may draw it, and a hint says what's wrong with it.
+- **Should a wrong trail get a ✓?** It does if it has the card's number of prints and no conflict.
+  On slab 5, the first 7 of Hornface's prints earn Mudpup a ✓, and a hint finds no fault with them.
+  Nearly every slab has such a trap. The alternative is a hint that says that the trails can't be
+  finished, but that would have no conflict of foot, stride or order to state.
+- **May a hint fault a trail for its length?** The spec allows only foot, stride and order. Here a
+  hint also says when a trail has more prints than its card, though it crosses out none for that.
+- **Which end of a bad link should a hint go to?** It goes to the later print. So after a wrong `b`,
+  it goes to a right print, where `x` frees the right ones and keeps the wrong one, until `u`. The
+  alternative is to go to the first print whenever the trail is sound without it.
 
 ## Rules that must always hold
 1. No print is ever in two trails, or twice in one.
