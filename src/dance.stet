@@ -75,6 +75,8 @@ pub fn choreograph(trails: [Trail]) -> List<Beat> {
   spec second_start = arrivals.size
   beats =
     arrivals + retrace(:together, trails, List.filled(trails.size, 0)) + curtain_call(trails.size)
+
+  // These give the beats on which the animals begin, in the first figure and in the second.
   prove every place, trail in trails {
     walks_from(beats, :arrivals, place, trail.prints.size, starts[place])
   }
