@@ -50,9 +50,13 @@ pub fn Player.wander(edit self, edit rng: Rng) -> Frame {
 
 pub fn Player.truth(self) -> List<slab.Trail> { solver.explanations(@app.game.tracing.slab)[0] }
 
+pub fn Player.choose(edit self, species: slab.Species) {
+  while @app.game.trail().animal.species != species { _ = @press("\t") }
+}
+
 // Selects a trail's animal, and links the first prints of that trail.
 pub fn Player.trace(edit self, trail: slab.Trail, count: Size) -> Frame {
-  while @app.game.trail().animal != trail.animal { _ = @press("\t") }
+  @choose(trail.animal.species)
   for print in trail.prints[..count] {
     _ = @go_to(print)
     _ = @press(" ")
@@ -71,7 +75,7 @@ pub fn Player.solve(edit self) -> Frame {
   _ = @trace_all()
   for place, trail in @truth() {
     if @app.game.tracing.trails[place].animal == trail.animal { continue }
-    while @app.game.trail().animal != trail.animal { _ = @press("\t") }
+    @choose(trail.animal.species)
     while @app.game.selected > place { _ = @press("[") }
   }
 

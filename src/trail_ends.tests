@@ -1,0 +1,108 @@
+// What the cards and the hints say about the two ends of a trail, played by keys.
+import ./player { Player, message }
+import ./screen { Card, Screen }
+import ./slab { Print, Species }
+
+// A print, by its column and row from (1, 1) at the top left.
+data Site { column: Int, row: Int, is_on_top: Bool }
+
+// The only print on this spot, or the one beneath.
+fn on(column: Int, row: Int) -> Site { Site { column, row, is_on_top: false } }
+
+fn atop(column: Int, row: Int) -> Site { Site { column, row, is_on_top: true } }
+
+fn site_of(print: Print) -> Site {
+  Site { column: print.spot.column + 1, row: print.spot.row + 1, is_on_top: print.is_on_top }
+}
+
+fn Player.press_on(edit self, site: Site, key: Str) {
+  prints = @app.game.tracing.slab.prints
+  _ = @go_to(prints.first_where(print => site_of(print) == site) else panic("no print at {site}"))
+  _ = @press(key)
+}
+
+// Links these prints on a fresh slab.
+fn playing(number: Int, species: Species, sites: [Site]) -> Player {
+  var player = Player.new(number)
+  player.choose(species)
+  for site in sites { player.press_on(site, " ") }
+  player
+}
+
+fn Player.card(edit self) -> Card {
+  Screen(@press("")).cards().first_where(card => card.is_selected) else panic("none is selected")
+}
+
+// Asks for a hint, and returns where the cursor goes and what's said.
+fn Player.ask(edit self) -> (Site, Text) {
+  words = message(@press("h"))
+  (site_of(@app.game.print_at_cursor() else panic("the cursor is on bare rock")), words)
+}
+
+test "a trail that stops in the middle of the slab has no ✓, and a hint goes to its last print" {
+  var player =
+    playing(5, :mudpup, [on(11, 3), on(9, 3), atop(9, 4), on(7, 6), atop(5, 6), on(5, 7), on(3, 9)])
+  card = player.card()
+  expect card.linked == 7 and card.animal.print_count == 7 and not card.is_checked
+  expect player.ask()
+    == (
+      on(3, 9),
+      "Stride: this print is Mudpup's last, but its next step, ›2, would land on the slab.",
+    )
+
+  // A shorter trail isn't judged by its ends, and nor is the link that would make it whole.
+  last = player.app.game.print_at_cursor() else panic("the hint went to a print")
+  expect message(player.press("\x7fh")).contains("could come next for Mudpup")
+  expect player.app.game.objection_to(last) is none
+}
+
+test "a trail that begins in the middle is faulted at its first print, whichever animal is chosen" {
+  var player =
+    playing(5, :mudpup, [on(9, 3), atop(9, 4), on(7, 6), atop(5, 6), on(5, 7), on(3, 9), on(1, 9)])
+  expect not player.card().is_checked
+  player.choose(:sailback)
+  expect player.ask()
+    == (
+      on(9, 3),
+      "Stride: this print is the trail's first, but Mudpup's step onto it, ›2, would have begun on the slab.",
+    )
+}
+
+test "ends that lie along the edges can both fail, and then a hint takes the first" {
+  var player = playing(7, :mudpup, [
+    on(12, 3),
+    on(11, 3),
+    on(10, 4),
+    on(7, 1),
+    on(6, 2),
+    on(6, 3),
+    on(3, 3),
+    on(3, 4),
+    on(4, 5),
+    on(1, 8),
+    on(2, 9),
+  ])
+  expect not player.card().is_checked
+  expect player.ask()
+    == (
+      on(12, 3),
+      "Stride: this print is the trail's first, but Mudpup's step onto it, »3, would have begun on the slab.",
+    )
+}
+
+test "a true trail gets its ✓ though neither end lies along an edge" {
+  var player = playing(8, :dasher, [
+    on(6, 7),
+    atop(9, 4),
+    on(12, 4),
+    on(12, 6),
+    on(9, 6),
+    on(6, 6),
+    on(3, 3),
+    on(5, 1),
+    on(8, 4),
+    on(11, 7),
+  ])
+  expect player.card().is_checked
+  expect player.ask().1.starts_with("Dasher's trail has all its prints, and no conflict.")
+}
