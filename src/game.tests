@@ -1,4 +1,7 @@
+import ./conflicts
 import ./samples { crossroads, slab_of, step, traced, walk }
+import ./slab { Step, step_between }
+import ./solver
 import ./wording
 
 // The animals are Dasher, Mudpup and Tallneck, in that order.
@@ -212,4 +215,59 @@ test "a hint on a wrong link describes that print, and not another of the trail"
   var game = with_dasher_traced()
   game.act_on(crossroads()[1].prints[0], :link(:last))
   expect game.ask() == "Foot: Dasher has claws, and this print has pads."
+}
+
+// Returns every way, right or wrong, to give this trail all its prints with no conflict in a link.
+fn completions(trail: Trail, prints: [Print]) -> List<Trail> {
+  if conflicts.first_conflict(trail.animal, trail.prints) is not none { return [] }
+  if trail.prints.size == trail.animal.print_count { return [trail] }
+  prints
+    .filter(print => not trail.prints.has(print))
+    .flat_map(print => completions(Trail { ..trail, prints: trail.prints + [print] }, prints))
+}
+
+fn step_from(prints: [Print], at: Int) -> Step {
+  step_between(prints[at], prints[at + 1]) else panic("no step leads to the next print")
+}
+
+// A plain model of the edges. Returns the first end that falls short of one, and its step.
+fn short_end(trail: Trail) -> (Print, Step)? {
+  Trail { animal, prints } = trail
+  gait = List.filled_by(animal.gait.size, at => step_from(prints, at))
+  (first, onto) = (prints[0], gait[gait.size - 1])
+  if stays_on_slab(first, 4, onto.stride) { return (first, onto) }
+  (last, next) = (prints[prints.size - 1], gait[(prints.size - 1) % gait.size])
+  if stays_on_slab(last, next.turn, next.stride) { return (last, next) }
+  none
+}
+
+fn stays_on_slab(from: Print, turn: Int, distance: Int) -> Bool {
+  eighths = (Int(from.heading) + turn).floor_mod(8)
+  column = from.spot.column + distance * [0, 1, 1, 1, 0, -1, -1, -1][eighths]
+  row = from.spot.row + distance * [-1, -1, 0, 1, 1, 1, 0, -1][eighths]
+  0 <= column < 12 and 0 <= row < 9
+}
+
+test "of all the trails with no conflict in a link, just those that go from edge to edge pass" (
+  number: SlabNumber,
+  chosen: u8,
+) {
+  jumble = quarry.dig(number)
+  truth = solver.explanations(jumble)[0]
+  for trail in jumble.animals.flat_map(animal => completions(Trail { animal }, jumble.prints)) {
+    expect tracing.is_finished(trail) == (short_end(trail) is none)
+    expect tracing.is_finished(trail) or not truth.has(trail)
+
+    var game = game_of(traced(jumble, [trail]))
+    game.act(:select_later(chosen))
+    words = game.ask()
+    if short_end(trail) is some((print, missing)) {
+      expect game.print_at_cursor() == print and words.starts_with("Stride: ")
+      expect words.contains(wording.name(trail)) and words.contains(wording.step_sign(missing))
+      expect words.contains("first") == (print == trail.prints[0])
+      expect words.contains("last") == (print != trail.prints[0])
+    } else {
+      expect game.hint is some(:finished | :not_begun)
+    }
+  }
 }

@@ -20,10 +20,12 @@ spec fn can_be_walked_before_last(trail: Trail) -> Bool {
   trail.prints.size > 0 and rules.could_walk(trail.animal, trail.prints[..trail.prints.size - 1])
 }
 
-// Nothing is wrong with the trails, unless it's their order of arrival or that they're unfinished.
+// Nothing is wrong with the trails, unless it's their order of arrival or that they lack prints.
 pub spec fn is_faultless(trails: [Trail]) -> Bool {
   every place in 0..trails.size {
-    is_possible(trails, place) and trails[place].prints.size <= trails[place].animal.print_count
+    is_possible(trails, place)
+      and (trails[place].prints.size < trails[place].animal.print_count
+        or rules.is_finished(trails[place]))
   }
 }
 

@@ -41,6 +41,32 @@ pub spec fn is_in_time(prints: [Print]) -> Bool {
   }
 }
 
+// The gait, carried back by one step from the first print, comes from somewhere on the slab.
+pub spec fn begins_on_slab(gait: Gait, prints: [Print]) -> Bool {
+  step_onto(prints, gait.size) is some(step)
+    and any before: Print { step_between(before, prints[0]) == some(step) }
+}
+
+// The gait, carried on by one step from the last print, lands somewhere on the slab.
+pub spec fn ends_on_slab(gait: Gait, prints: [Print]) -> Bool {
+  step_onto(prints, prints.size - gait.size) is some(step)
+    and any next: Print { step_between(prints[prints.size - 1], next) == some(step) }
+}
+
+// This is asked only of a trail that has all its prints and could be walked, since that shows its
+// whole gait.
+pub spec fn is_edge_to_edge(trail: Trail) -> Bool {
+  not begins_on_slab(trail.animal.gait, trail.prints)
+    and not ends_on_slab(trail.animal.gait, trail.prints)
+}
+
+// What a ✓ on a card means.
+pub spec fn is_finished(trail: Trail) -> Bool {
+  trail.prints.size == trail.animal.print_count
+    and could_walk(trail.animal, trail.prints)
+    and is_edge_to_edge(trail)
+}
+
 // No print is in two trails, or twice in one.
 pub spec fn shares_no_print(trails: [Trail]) -> Bool {
   every a in 0..trails.size {

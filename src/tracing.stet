@@ -113,6 +113,8 @@ pub fn Tracing.is_explained(self) -> Bool {
 
 // Whether a trail is all that its animal's field notes ask for.
 pub fn is_finished(trail: Trail) -> Bool {
+  claim result == rules.is_finished(trail)
+
   trail.prints.size == trail.animal.print_count
     and conflicts.first_conflict(trail.animal, trail.prints) is none
 }
