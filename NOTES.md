@@ -8,10 +8,6 @@
 - **Does the player know the gaits?** On the first slabs the field notes give all of them. On later
   ones, some or all of the steps are missing, and the player works them out.
 - **Is a wrong link refused?** No. The player may draw it, and a hint says what's wrong with it.
-- **Should a wrong trail get a ✓?** It does if it has the card's number of prints and no conflict.
-  On slab 5, the first 7 of Hornface's prints earn Mudpup a ✓, and a hint finds no fault with them.
-  Nearly every slab has such a trap. The alternative is a hint that says that the trails can't be
-  finished, but that would have no conflict of foot, stride or order to state.
 - **May a hint fault a trail for its length?** The spec allows only foot, stride and order. Here a
   hint also says when a trail has more prints than its card, though it crosses out none for that.
 - **Which end of a bad link should a hint go to?** It goes to the later print. So after a wrong `b`,
@@ -29,6 +25,9 @@
 5. Every slab that I'm given can be explained, and in only one way.
 6. In the dance, each animal steps on the prints of its own trail, in the order that it made them.
 7. The screen shows the slab, my trails and the cards as they really are.
+8. A card has a ✓ just when its trail has all its prints, has no conflict, and steps onto and off the
+   slab by its gait.
+9. An animal's true trail always gets its ✓, and no hint faults it.
 
 ## Other rules that a player would notice
 - A trail has to have the number of prints on its animal's card. A longer one can be drawn.
@@ -38,6 +37,8 @@
   never listed in the right order at first.
 - A hint goes by the trails as they're drawn, and never by the answer. So a print that it leaves
   open may be wrong, and a wrong trail may get a right link ruled out.
+- A hint looks first for a bad link or a trail that's too long, then for an end that falls short of
+  an edge, and then for a circle, whichever animal is chosen. It names the step that falls short.
 - The order in which the animals are listed never rules out a link. Only stamps that no order could
   explain do.
 - A hint stays while the cursor moves, and while the player looks at the guide or another slab. Any

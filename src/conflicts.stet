@@ -1,6 +1,6 @@
 // Finds the reason why an animal can't have made a trail.
 import ./rules
-import ./slab { Animal, Gait, Print, Step, step_between }
+import ./slab { Animal, Gait, Print, Step, Trail, step_between }
 
 // Why a print can't come where it does in a trail.
 pub type Conflict =
@@ -11,6 +11,9 @@ pub type Conflict =
   | no_step
   | breaks_repeat(taken: Step, earlier: Step)
   | off_notes(taken: Step)
+  // Conflicts of stride that only a trail with all its prints can have.
+  | begins_on_slab(onto: Step)
+  | ends_on_slab(next: Step)
   // A conflict of order.
   | under_own_print
 
@@ -27,6 +30,16 @@ pub spec fn is_true(conflict: Conflict, animal: Animal, prints: [Print], at: Int
       and every phase in 0..animal.gait.size {
         not rules.agrees_with_notes(animal.gait, phase, prints, at + 1)
       }
+    :begins_on_slab(onto) => at == 0
+      and prints.size == animal.print_count
+      and rules.could_walk(animal, prints)
+      and rules.step_onto(prints, animal.gait.size) == some(onto)
+      and rules.begins_on_slab(animal.gait, prints)
+    :ends_on_slab(next) => at == prints.size - 1
+      and prints.size == animal.print_count
+      and rules.could_walk(animal, prints)
+      and rules.step_onto(prints, prints.size - animal.gait.size) == some(next)
+      and rules.ends_on_slab(animal.gait, prints)
     :under_own_print => any earlier in 0..at { prints[earlier].covers(prints[at]) }
   }
 }
@@ -91,4 +104,36 @@ pub fn first_conflict(animal: Animal, prints: [Print]) -> (Size, Conflict)? {
   }
 
   none
+}
+
+// Whether a trail has its card's number of prints, and no conflict in a link.
+pub fn is_whole(trail: Trail) -> Bool {
+  trail.prints.size == trail.animal.print_count
+    and first_conflict(trail.animal, trail.prints) is none
+}
+
+// Returns the first end of a whole trail at which its gait doesn't cross the slab's edge.
+pub fn edge_conflict(trail: Trail) -> (Size, Conflict)? {
+  claim (result is not none) == (is_whole(trail) and not rules.is_edge_to_edge(trail))
+  claim if result is some((at, conflict)) { is_true(conflict, trail.animal, trail.prints, at) }
+
+  prints = trail.prints
+  period = trail.animal.gait.size
+
+  // With so few prints, it wouldn't show its whole gait.
+  if prints.size <= period or not is_whole(trail) { return none }
+
+  onto = walked_step(prints, period)
+  if prints[0].before(onto) is not none { return (0, :begins_on_slab(onto)) }
+  next = walked_step(prints, prints.size - period)
+  last = prints.size - 1
+  if prints[last].after(next) is not none { return (last, :ends_on_slab(next)) }
+  none
+}
+
+// Returns the step that landed on the print at this position.
+fn walked_step(prints: [Print], at: Size) -> Step {
+  proved require rules.step_onto(prints, at) is not none
+
+  step_between(prints[at - 1], prints[at]) else panic("a step leads to this print")
 }

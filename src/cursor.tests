@@ -10,7 +10,7 @@ fn after(from: Cursor, headings: [Heading]) -> Cursor {
 test "the cursor stops on both prints of a stack, going down and going up" {
   trails = crossroads()
   jumble = slab_of(trails)
-  above = Cursor { spot: Spot { column: 3, row: 1 } }
+  above = Cursor { spot: Spot { column: 5, row: 1 } }
   expect above.print(jumble) is none
   expect after(above, [:south]).print(jumble) == trails[1].prints[1]
   expect after(above, [:south, :south]).print(jumble) == trails[0].prints[2]

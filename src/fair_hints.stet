@@ -74,7 +74,8 @@ pub proof fn right_print_is_never_crossed_out(
   }
 }
 
-// No hint faults right links that are already drawn.
+// No hint faults right links that are already drawn. Game claims that true trails go from edge to
+// edge.
 pub proof fn right_trails_are_never_faulted(
   account: Tracing,
   selected: Size,
@@ -85,6 +86,7 @@ pub proof fn right_trails_are_never_faulted(
   require selected < account.trails.size
   require rules.explains(truth, account.slab.prints)
     and is_right_so_far(account.trails, truth, places, starts)
+  require every trail in truth { rules.is_edge_to_edge(trail) }
   claim hints.hint(account, selected) is not :bad_print(_, _, _) | :circle(_) | :too_long(_)
 
   trails = account.trails
@@ -100,6 +102,22 @@ pub proof fn right_trails_are_never_faulted(
 
   if given is :circle(circle) {
     chain_goes_back_in_time(trails, truth, places, starts, circle, circle.size - 1)
+  }
+}
+
+// Whatever the other trails are, an animal's true trail has its ✓, and no hint faults it.
+pub proof fn true_trail_is_never_faulted(
+  account: Tracing,
+  selected: Size,
+  place: Size,
+  truth: List<Trail>,
+) {
+  require selected < account.trails.size and place < account.trails.size
+  require rules.is_crossed_edge_to_edge(account.slab) and rules.is_explanation(truth, account.slab)
+  require truth.has(account.trails[place])
+  claim tracing.is_finished(account.trails[place])
+  claim if hints.hint(account, selected) is :bad_print(faulted, _, _) | :too_long(faulted) {
+    faulted != place
   }
 }
 

@@ -31,7 +31,7 @@ pub type Game {
   pub dance_ticks: Size = 0,
   past: List<Frozen<Snapshot>> = [],
 }
-  claim rules.has_one_explanation(@tracing.slab)
+  claim rules.has_one_explanation(@tracing.slab) and rules.is_crossed_edge_to_edge(@tracing.slab)
   claim @selected < @tracing.trails.size
   // The slab never changes, even by an undo.
   claim every method { @tracing.slab == old @tracing.slab }

@@ -192,7 +192,7 @@ test "a hint counts the prints that are open and crossed out, and words each cro
   game.act_on(crossroads()[1].prints[0], :link(:last))
   expect game.ask() == """
     1 print could come next for Mudpup. Move onto an × to read its conflict.
-    Ruled out: 9 for foot, 3 for stride, 0 for order.
+    Ruled out: 9 for foot, 4 for stride, 0 for order.
     """
   game.act_on(dasher_prints()[1], :hint)
   expect game.hint_words() == "Foot: Mudpup has pads, and this print has claws."

@@ -20,13 +20,17 @@ spec fn can_be_walked_before_last(trail: Trail) -> Bool {
   trail.prints.size > 0 and rules.could_walk(trail.animal, trail.prints[..trail.prints.size - 1])
 }
 
+// Taken by itself, each trail is finished, or could be walked and only lacks prints.
+spec fn is_each_sound(trails: [Trail]) -> Bool {
+  every trail in trails {
+    rules.could_walk(trail.animal, trail.prints)
+      and (trail.prints.size < trail.animal.print_count or rules.is_finished(trail))
+  }
+}
+
 // Nothing is wrong with the trails, unless it's their order of arrival or that they lack prints.
 pub spec fn is_faultless(trails: [Trail]) -> Bool {
-  every place in 0..trails.size {
-    is_possible(trails, place)
-      and (trails[place].prints.size < trails[place].animal.print_count
-        or rules.is_finished(trails[place]))
-  }
+  is_each_sound(trails) and every place in 0..trails.size { is_possible(trails, place) }
 }
 
 // Judges the link onto the last print of the trail at this place.
@@ -116,7 +120,11 @@ pub spec fn is_true(given: Hint, trails: [Trail], selected: Size) -> Bool {
   selected < trails.size and match given {
     :bad_print(place, at, conflict) => place < trails.size
       and conflicts.is_true(conflict, trails[place].animal, trails[place].prints, at)
-      and not rules.could_walk(trails[place].animal, trails[place].prints)
+      and if conflict is :begins_on_slab(_) | :ends_on_slab(_) {
+        not rules.is_edge_to_edge(trails[place])
+      } else {
+        not rules.could_walk(trails[place].animal, trails[place].prints)
+      }
     :circle(places) => order.is_circle(trails, places)
     :too_long(place) =>
       place < trails.size and trails[place].prints.size > trails[place].animal.print_count
@@ -136,6 +144,7 @@ pub fn hint(account: Tracing, selected: Size) -> Hint {
 
   // A mistake in the trails comes before one in their order.
   claim if result is :misplaced(_) { is_faultless(account.trails) }
+  claim if result is :circle(_) { is_each_sound(account.trails) }
   claim if result is :next_print(crossed) { crossed == ruled_out(account, selected) }
 
   if fault(account.trails) is some(found) { return found }
@@ -151,6 +160,7 @@ pub fn hint(account: Tracing, selected: Size) -> Hint {
 // Returns something wrong with the trails that no order of arrival would mend.
 fn fault(trails: [Trail]) -> Hint? {
   claim if result is none { is_faultless(trails) }
+  claim if result is some(:circle(_)) { is_each_sound(trails) }
   claim if result is some(found) {
     found is :bad_print(_, _, _) | :circle(_) | :too_long(_) and is_true(found, trails, 0)
   }
@@ -161,6 +171,12 @@ fn fault(trails: [Trail]) -> Hint? {
     }
 
     if trail.prints.size > trail.animal.print_count { return :too_long(place) }
+  }
+
+  for place, trail in trails {
+    if conflicts.edge_conflict(trail) is some((at, conflict)) {
+      return :bad_print(place, at, conflict)
+    }
   }
 
   for place in 0..trails.size {

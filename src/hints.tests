@@ -12,10 +12,10 @@ fn traced_up_to(sizes: [Size]) -> Tracing {
 
 test "a hint rules out each wrong print for its own reason" {
   truth = crossroads()
-  expect hint(traced_up_to([2, 4, 4]), 0) == :next_print([
+  expect hint(traced_up_to([2, 4, 5]), 0) == :next_print([
     RuledOut { print: truth[0].prints[3], objection: :in_trail(:same_foot) },
     RuledOut { print: truth[0].prints[4], objection: :in_trail(:no_step) },
-    RuledOut { print: truth[2].prints[4], objection: :in_trail(:wrong_shape) },
+    RuledOut { print: truth[2].prints[5], objection: :in_trail(:wrong_shape) },
   ])
 }
 
@@ -37,8 +37,8 @@ test "a wrong order of arrival is pointed out, but rules out no link" {
 test "of two prints that look alike, order rules out the one that would close a circle" {
   steps = [samples.step(0, 1), samples.step(0, 2)]
   truth = samples.stamped([
-    samples.walk(:dasher, (0, 0), :east, steps, 3),
-    samples.walk(:waddler, (0, 0), :east, steps, 3),
+    samples.walk(:dasher, (0, 3), :north_east, steps, 3),
+    samples.walk(:waddler, (0, 3), :north_east, steps, 3),
   ])
   var account =
     traced(slab_of(truth), truth.map(trail => Trail { ..trail, prints: copy trail.prints[..2] }))
@@ -97,4 +97,25 @@ test "when every print is linked wrongly, a hint says what's wrong" (
   account = traced(jumble, trails)
   expect account.is_explained()
     == (hint(account, rng.below(trails.size)) is :not_begun | :next_print(_) | :finished)
+}
+
+test "a trail that stops short of an edge comes before a circle or a wrong order of arrival" {
+  steps = [samples.step(0, 1), samples.step(0, 2)]
+  [dasher, waddler] = samples.stamped([
+    samples.walk(:dasher, (0, 0), :east, steps, 4),
+    samples.walk(:waddler, (0, 0), :east, steps, 5),
+  ]) else panic("there are two")
+
+  var begun = Trail { ..waddler, prints: copy waddler.prints[..1] }
+  var short = copy dasher
+  has_circle = each(true, false)
+  if has_circle {
+    short.prints[1] = waddler.prints[1]
+    begun.prints.push(dasher.prints[1])
+  }
+
+  account = traced(slab_of([dasher, waddler]), [begun, short])
+  expect order.misplaced(account.trails) is not none
+  expect (order.circle_from(account.trails, 0) is not none) == has_circle
+  expect hint(account, each(0, 1)) == :bad_print(1, 3, :ends_on_slab(steps[1]))
 }

@@ -4,6 +4,7 @@ import ./order
 import ./rules
 import ./slab { Animal, Gait, Heading, Print, Slab, Species, Spot, Step, Trail, step_between }
 import ./solver
+import ./tracing
 
 pub type SlabNumber = Int where it >= 1
 
@@ -33,7 +34,7 @@ table level(number: SlabNumber) -> Level {
 }
 
 pub fn dig(number: SlabNumber) -> Slab {
-  claim rules.has_one_explanation(result)
+  claim rules.has_one_explanation(result) and rules.is_crossed_edge_to_edge(result)
   claim result.prints.size >= 24 and rules.is_stacked_properly(result.prints)
 
   var rng = random.new(number)
@@ -45,12 +46,15 @@ pub fn dig(number: SlabNumber) -> Slab {
 }
 
 fn is_solvable_one_way(jumble: Slab) -> Bool {
-  claim if result { rules.has_one_explanation(jumble) }
+  claim if result {
+    rules.has_one_explanation(jumble) and rules.is_crossed_edge_to_edge(jumble)
+  }
 
   [only] = solver.explanations(jumble) else return false
   prove rules.is_explanation(only, jumble)
 
-  true
+  // `cross` only makes such trails. Hints rely on that, and checking it here is what proves it.
+  only.all(trail => trail.prints.size > trail.animal.gait.size and tracing.is_finished(trail))
 }
 
 // Hides which print is whose, and who came first.

@@ -134,6 +134,17 @@ pub spec fn has_one_explanation(slab: Slab) -> Bool {
   }
 }
 
+// Every true trail shows its whole gait, and steps onto and off the slab by it.
+pub spec fn is_crossed_edge_to_edge(slab: Slab) -> Bool {
+  every truth: List<Trail> {
+    if is_explanation(truth, slab) {
+      every trail in truth {
+        trail.prints.size > trail.animal.gait.size and is_edge_to_edge(trail)
+      }
+    }
+  }
+}
+
 // A spot has one print, or two of which one is on top of the other. Only this can be drawn.
 pub spec fn is_stacked_properly(prints: [Print]) -> Bool {
   every print in prints {

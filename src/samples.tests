@@ -38,12 +38,12 @@ pub fn stamped(take trails: List<Trail>) -> List<Trail> {
 }
 
 // Dasher goes east along row 2, then Mudpup goes south over one of its prints, and then Tallneck
-// goes west along row 5, over one of Mudpup's.
+// goes west along row 5, over one of Mudpup's. Each goes from edge to edge.
 pub fn crossroads() -> List<Trail> {
   stamped([
-    walk(:dasher, (0, 2), :east, [step(0, 1), step(0, 2)], 5),
-    walk(:mudpup, (3, 0), :south, [step(0, 2), step(0, 3)], 4),
-    walk(:tallneck, (8, 5), :west, [step(0, 1), step(0, 3)], 5),
+    walk(:dasher, (0, 2), :east, [step(0, 2), step(0, 3)], 5),
+    walk(:mudpup, (5, 0), :south, [step(0, 2), step(0, 3)], 4),
+    walk(:tallneck, (10, 5), :west, [step(0, 1), step(0, 3)], 6),
   ])
 }
 

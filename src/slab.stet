@@ -76,8 +76,25 @@ pub fn step_between(from: Print, to: Print) -> Step? {
 
 // Returns the print that the other foot makes after this step, or none if it's off the slab.
 pub fn Print.after(self, step: Step) -> Print? {
+  claim if result is some(next) { step_between(self, next) == some(step) }
+  claim if result is none {
+    every next: Print { step_between(self, next) != some(step) }
+  }
+
   heading = @heading.turned(step.turn)
   Print { spot: try @spot.ahead(heading, step.stride), heading, foot: @foot.other(), shape: @shape }
+}
+
+// Returns the print from which this step would lead here, or none if that's off the slab.
+pub fn Print.before(self, step: Step) -> Print? {
+  claim if result is some(from) { step_between(from, self) == some(step) }
+  claim if result is none {
+    every from: Print { step_between(from, self) != some(step) }
+  }
+
+  spot = try @spot.ahead(@heading, -step.stride)
+  heading = Heading.all[(Int(@heading) - step.turn + 8) % 8]
+  Print { spot, heading, foot: @foot.other(), shape: @shape }
 }
 
 pub table Species | title: Str | shape: Shape {

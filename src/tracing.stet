@@ -107,14 +107,13 @@ pub fn Tracing.is_explained(self) -> Bool {
   claim result == rules.is_explanation(@trails, @slab)
 
   @has_every_print()
-    and @trails.all(trail => is_finished(trail))
+    and @trails.all(trail => conflicts.is_whole(trail))
     and order.misplaced(@trails) is none
 }
 
-// Whether a trail is all that its animal's field notes ask for.
+// Whether a trail is all that its animal's field notes ask for, and goes from edge to edge.
 pub fn is_finished(trail: Trail) -> Bool {
   claim result == rules.is_finished(trail)
 
-  trail.prints.size == trail.animal.print_count
-    and conflicts.first_conflict(trail.animal, trail.prints) is none
+  conflicts.is_whole(trail) and conflicts.edge_conflict(trail) is none
 }

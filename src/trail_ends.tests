@@ -90,6 +90,15 @@ test "ends that lie along the edges can both fail, and then a hint takes the fir
     )
 }
 
+test "README.md's example of a wrong trail still gets a ✓" {
+  var player = Player.new(1)
+  trail = player.truth().first_where(it => it.animal.species is :tallneck) else panic("it's there")
+  _ = player.trace(trail, trail.prints.size - 1)
+  player.press_on(atop(12, 3), " ")
+  expect player.card().is_checked and site_of(trail.prints[11]) == on(12, 3)
+  expect player.ask().1.starts_with("Tallneck's trail has all its prints, and no conflict.")
+}
+
 test "a true trail gets its ✓ though neither end lies along an edge" {
   var player = playing(8, :dasher, [
     on(6, 7),

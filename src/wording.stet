@@ -82,6 +82,7 @@ fn topic(objection: Objection) -> Topic {
   match objection {
     :in_trail(:wrong_shape | :same_foot) => :foot
     :in_trail(:no_step | :breaks_repeat(_, _) | :off_notes(_)) => :stride
+    :in_trail(:begins_on_slab(_) | :ends_on_slab(_)) => :stride
     :in_trail(:under_own_print) | :circle(_) => :order
   }
 }
@@ -106,6 +107,9 @@ fn conflict_words(conflict: Conflict, trail: Trail, print: Print) -> Text {
       "this print isn't 1 to 3 spots from {who}'s previous one, pointing straight away from it."
     :breaks_repeat(taken, earlier) => "{who} repeats every {trail.animal.gait.size} steps, so this one has to be {step_words(earlier)}, and not {step_words(taken)}."
     :off_notes(taken) => "{who}'s gait doesn't have {step_words(taken)} at this point in the trail."
+    :begins_on_slab(onto) => "this print is the trail's first, but {who}'s step onto it, {step_sign(onto)}, would have begun on the slab."
+    :ends_on_slab(next) =>
+      "this print is {who}'s last, but its next step, {step_sign(next)}, would land on the slab."
     :under_own_print => "this print lies beneath one that {who} had already made."
   }
 }

@@ -31,6 +31,8 @@ test "the longest objections fit in the two rows for messages" {
   longest = each(
     Objection.circle([1, 2, 3, 4, 5, 1]),
     Objection.in_trail(:breaks_repeat(step(3, 3), step(3, 2))),
+    Objection.in_trail(:begins_on_slab(step(3, 3))),
+    Objection.in_trail(:ends_on_slab(step(3, 3))),
   )
   text = objection_words(longest, trails, 1, crossroads()[0].prints[0])
   expect tui.wrap([tui.Run { text }], 78).size <= 2
