@@ -115,3 +115,38 @@ test "a true trail gets its ✓ though neither end lies along an edge" {
   expect player.card().is_checked
   expect player.ask().1.starts_with("Dasher's trail has all its prints, and no conflict.")
 }
+
+const tallneck_begun = [on(4, 8), on(4, 7), on(6, 7), on(6, 6)]
+
+test "after a wrong b, a hint goes to the wrong print, where x keeps the right ones" {
+  var player = playing(1, :tallneck, tallneck_begun)
+  player.press_on(on(2, 9), "b")
+  expect player.ask()
+    == (on(2, 9), "Foot: this print and the next make two right feet in a row for Tallneck.")
+
+  _ = player.press("x")
+  expect player.app.game.trail().prints.map(print => site_of(print)) == tallneck_begun
+  expect player.press("").text().contains(" 4/12")
+}
+
+test "a wrong first step is blamed on the first print, and not on the one that repeats it" {
+  var player = playing(24, :mudpup, [on(5, 6), on(5, 3), on(6, 3), on(8, 5), on(11, 5)])
+  player.press_on(on(2, 9), "b")
+  expect player.ask()
+    == (
+      on(2, 9),
+      "Stride: Mudpup repeats every 3 steps, so the step from this print has to be ›2, and not ›3.",
+    )
+}
+
+test "a wrong last print is blamed itself" {
+  var player = playing(1, :tallneck, tallneck_begun)
+  player.press_on(on(9, 7), " ")
+  expect player.ask().0 == on(9, 7)
+}
+
+test "if freeing either end would do, a hint goes to the later print" {
+  var player = playing(1, :tallneck, [on(4, 8)])
+  player.press_on(on(2, 9), "b")
+  expect player.ask() == (on(4, 8), "Foot: that makes two right feet in a row for Tallneck.")
+}
