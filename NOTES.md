@@ -10,9 +10,6 @@
 - **Is a wrong link refused?** No. The player may draw it, and a hint says what's wrong with it.
 - **May a hint fault a trail for its length?** The spec allows only foot, stride and order. Here a
   hint also says when a trail has more prints than its card, though it crosses out none for that.
-- **Which end of a bad link should a hint go to?** It goes to the later print. So after a wrong `b`,
-  it goes to a right print, where `x` frees the right ones and keeps the wrong one, until `u`. The
-  alternative is to go to the first print whenever the trail is sound without it.
 
 ## Rules that must always hold
 1. No print is ever in two trails, or twice in one.
@@ -28,6 +25,7 @@
 8. A card has a ✓ just when its trail has all its prints, has no conflict, and steps onto and off the
    slab by its gait.
 9. An animal's true trail always gets its ✓, and no hint faults it.
+10. What a hint says is true of the print that it takes me to or marks.
 
 ## Other rules that a player would notice
 - A trail has to have the number of prints on its animal's card. A longer one can be drawn.

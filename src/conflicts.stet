@@ -16,6 +16,12 @@ pub type Conflict =
   | ends_on_slab(next: Step)
   // A conflict of order.
   | under_own_print
+  // The conflicts of a link again, as they're said of a trail's first print.
+  | same_foot_as_next
+  | no_step_to_next
+  | first_breaks_repeat(taken: Step, later: Step)
+  | first_off_notes(taken: Step)
+  | over_own_print
 
 // What each conflict says about the print at this position.
 pub spec fn is_true(conflict: Conflict, animal: Animal, prints: [Print], at: Int) -> Bool {
@@ -41,7 +47,35 @@ pub spec fn is_true(conflict: Conflict, animal: Animal, prints: [Print], at: Int
       and rules.step_onto(prints, prints.size - animal.gait.size) == some(next)
       and rules.ends_on_slab(animal.gait, prints)
     :under_own_print => any earlier in 0..at { prints[earlier].covers(prints[at]) }
+    :same_foot_as_next => at == 0 and prints.size > 1 and prints[0].foot == prints[1].foot
+    :no_step_to_next => at == 0 and prints.size > 1 and rules.step_onto(prints, 1) is none
+    :first_breaks_repeat(taken, later) => at == 0
+      and taken != later
+      and rules.step_onto(prints, 1) == some(taken)
+      and rules.step_onto(prints, 1 + animal.gait.size) == some(later)
+    :first_off_notes(taken) => at == 0
+      and rules.step_onto(prints, 1) == some(taken)
+      and rules.could_walk(animal, prints[1..])
+      and every phase in 0..animal.gait.size {
+        not rules.agrees_with_notes(animal.gait, phase, prints, prints.size)
+      }
+    :over_own_print => at == 0 and any later in 1..prints.size { prints[0].covers(prints[later]) }
   }
+}
+
+// The trail could be walked as far as this print, but not onto it.
+spec fn goes_wrong_at(animal: Animal, prints: [Print], at: Int) -> Bool {
+  0 <= at < prints.size
+    and rules.could_walk(animal, prints[..at])
+    and not rules.could_walk(animal, prints[..at + 1])
+}
+
+// Where a hint goes in a trail that can't be walked.
+pub spec fn is_to_blame(animal: Animal, prints: [Print], at: Int) -> Bool {
+  is_first_at_fault = prints.size > 0
+    and rules.could_walk(animal, prints[1..])
+    and not rules.could_walk(animal, prints[..prints.size - 1])
+  if is_first_at_fault { at == 0 } else { goes_wrong_at(animal, prints, at) }
 }
 
 fn agrees_from(gait: Gait, phase: Size, prints: [Print], count: Size) -> Bool {
@@ -98,12 +132,41 @@ pub fn conflict_at(animal: Animal, prints: [Print], at: Size) -> Conflict? {
 pub fn first_conflict(animal: Animal, prints: [Print]) -> (Size, Conflict)? {
   claim (result is none) == rules.could_walk(animal, prints)
   claim if result is some((at, conflict)) { is_true(conflict, animal, prints, at) }
+  claim if result is some((at, _)) { goes_wrong_at(animal, prints, at) }
 
   for at in 0..prints.size {
     if conflict_at(animal, prints, at) is some(conflict) { return (at, conflict) }
   }
 
   none
+}
+
+// Returns a trail's first conflict, and the position of the print to blame. That's the first print
+// if freeing it would mend the trail, and freeing the last wouldn't.
+pub fn blame(animal: Animal, prints: [Print]) -> (Size, Conflict)? {
+  claim (result is none) == rules.could_walk(animal, prints)
+  claim if result is some((at, conflict)) { is_true(conflict, animal, prints, at) }
+  claim if result is some((at, conflict)) {
+    is_to_blame(animal, prints, at) and conflict is not :begins_on_slab(_) | :ends_on_slab(_)
+  }
+
+  (at, conflict) = try first_conflict(animal, prints)
+  if first_conflict(animal, prints[1..]) is not none
+      or first_conflict(animal, prints[..prints.size - 1]) is none {
+    return (at, conflict)
+  }
+
+  of_first: Conflict = match conflict {
+    :same_foot => :same_foot_as_next
+    :no_step => :no_step_to_next
+    :breaks_repeat(later, taken) => :first_breaks_repeat(taken, later)
+    :off_notes(_) => :first_off_notes(walked_step(prints, 1))
+    :under_own_print => :over_own_print
+    // A wrong shape is the first print's own already.
+    else => conflict
+  }
+
+  (0, of_first)
 }
 
 // Whether a trail has its card's number of prints, and no conflict in a link.

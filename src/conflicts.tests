@@ -46,3 +46,22 @@ test "an animal that comes full circle steps on top of its own print" {
   expect first_conflict(animal, on_top) is none
   expect first_conflict(animal, beneath) == (4, :under_own_print)
 }
+
+test "a first step that doesn't fit the notes is blamed, though that only shows later" {
+  Trail { animal, prints } =
+    walk(:dasher, (0, 4), :east, [step(0, 2), step(0, 1), step(1, 1), step(0, 2)], 5)
+  noted = Animal { ..animal, gait: [step(0, 1), step(1, 1), step(0, 2), step(0, 3)] }
+  expect blame(noted, prints) == (0, :first_off_notes(step(0, 2)))
+}
+
+test "a first print that covers a later one is blamed, unless that's the last" {
+  var trail = walk(:dasher, (4, 4), :east, [step(2, 1), step(2, 2)], 6)
+  trail.prints[0].is_on_top = true
+  expect blame(trail.animal, trail.prints) == (0, :over_own_print)
+  expect blame(trail.animal, trail.prints[..5]) == (4, :under_own_print)
+}
+
+test "a trail that's wrong at both ends is blamed where it first goes wrong" {
+  Trail { animal, prints } = zigzag()
+  expect blame(animal, [prints[0], prints[2], prints[3], prints[5]]) == (1, :same_foot)
+}

@@ -33,22 +33,6 @@ pub spec fn is_faultless(trails: [Trail]) -> Bool {
   is_each_sound(trails) and every place in 0..trails.size { is_possible(trails, place) }
 }
 
-// The trail could be walked without its first print, but not without its last.
-spec fn is_first_to_blame(trail: Trail) -> Bool {
-  trail.prints.size > 0
-    and rules.could_walk(trail.animal, trail.prints[1..])
-    and not can_be_walked_before_last(trail)
-}
-
-// Where a hint goes in a trail that can't be walked: to the first print if that's to blame, and
-// otherwise to the one at which the trail goes wrong.
-spec fn is_to_blame(trail: Trail, at: Int) -> Bool {
-  if is_first_to_blame(trail) { return at == 0 }
-  0 <= at < trail.prints.size
-    and rules.could_walk(trail.animal, trail.prints[..at])
-    and not rules.could_walk(trail.animal, trail.prints[..at + 1])
-}
-
 // Judges the link onto the last print of the trail at this place.
 pub fn objection(trails: [Trail], place: Size) -> Objection? {
   require place < trails.size and trails[place].prints.size > 0
@@ -140,7 +124,7 @@ pub spec fn is_true(given: Hint, trails: [Trail], selected: Size) -> Bool {
         not rules.is_edge_to_edge(trails[place])
       } else {
         not rules.could_walk(trails[place].animal, trails[place].prints)
-          and is_to_blame(trails[place], at)
+          and conflicts.is_to_blame(trails[place].animal, trails[place].prints, at)
       }
     :circle(places) => order.is_circle(trails, places)
     :too_long(place) =>
@@ -183,7 +167,7 @@ fn fault(trails: [Trail]) -> Hint? {
   }
 
   for place, trail in trails {
-    if conflicts.first_conflict(trail.animal, trail.prints) is some((at, conflict)) {
+    if conflicts.blame(trail.animal, trail.prints) is some((at, conflict)) {
       return :bad_print(place, at, conflict)
     }
 

@@ -150,3 +150,14 @@ test "if freeing either end would do, a hint goes to the later print" {
   player.press_on(on(2, 9), "b")
   expect player.ask() == (on(4, 8), "Foot: that makes two right feet in a row for Tallneck.")
 }
+
+test "a hint about an end marks that print once the cursor has left" {
+  var player = playing(5, :mudpup, [on(9, 3), atop(9, 4), on(7, 6), atop(5, 6), on(5, 7), on(3, 9)])
+  (key, added) = each(("b", on(11, 3)), (" ", on(1, 9)), ("b", on(2, 4)))
+  player.press_on(added, key)
+  (site, words) = player.ask()
+  away = player.press("d")
+  expect Screen(away).marks().filter(mark => mark.tag == '!').map(mark => site_of(mark.print))
+    == [site]
+  expect message(away) == words.replace(":", ", at the !:")
+}

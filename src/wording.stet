@@ -80,10 +80,11 @@ table Topic | title: Str {
 
 fn topic(objection: Objection) -> Topic {
   match objection {
-    :in_trail(:wrong_shape | :same_foot) => :foot
+    :in_trail(:wrong_shape | :same_foot | :same_foot_as_next) => :foot
     :in_trail(:no_step | :breaks_repeat(_, _) | :off_notes(_)) => :stride
+    :in_trail(:no_step_to_next | :first_breaks_repeat(_, _) | :first_off_notes(_)) => :stride
     :in_trail(:begins_on_slab(_) | :ends_on_slab(_)) => :stride
-    :in_trail(:under_own_print) | :circle(_) => :order
+    :in_trail(:under_own_print | :over_own_print) | :circle(_) => :order
   }
 }
 
@@ -111,6 +112,13 @@ fn conflict_words(conflict: Conflict, trail: Trail, print: Print) -> Text {
     :ends_on_slab(next) =>
       "this print is {who}'s last, but its next step, {step_sign(next)}, would land on the slab."
     :under_own_print => "this print lies beneath one that {who} had already made."
+    :same_foot_as_next =>
+      "this print and the next make two {print.foot.name} feet in a row for {who}."
+    :no_step_to_next =>
+      "{who}'s next print isn't 1 to 3 spots from this one, pointing straight away from it."
+    :first_breaks_repeat(taken, later) => "{who} repeats every {trail.animal.gait.size} steps, so the step from this print has to be {step_sign(later)}, and not {step_sign(taken)}."
+    :first_off_notes(taken) => "the step from this print is {step_sign(taken)}, and {who}'s gait doesn't have that at this point in the trail."
+    :over_own_print => "this print lies on top of one that {who} made later."
   }
 }
 

@@ -19,6 +19,8 @@ test "every objection names its conflict: foot, stride or order" {
     == "Stride: Mudpup's gait doesn't have ^2 (straight on, 2 spots) at this point in the trail."
   expect words(:in_trail(:under_own_print))
     == "Order: this print lies beneath one that Mudpup had already made."
+  expect words(:in_trail(:over_own_print))
+    == "Order: this print lies on top of one that Mudpup made later."
   expect words(:circle([1, 0, 2, 1]))
     == "Order: Mudpup treads on Dasher, who treads on Tallneck, who treads on Mudpup, so none can be first."
 }
@@ -33,6 +35,8 @@ test "the longest objections fit in the two rows for messages" {
     Objection.in_trail(:breaks_repeat(step(3, 3), step(3, 2))),
     Objection.in_trail(:begins_on_slab(step(3, 3))),
     Objection.in_trail(:ends_on_slab(step(3, 3))),
+    Objection.in_trail(:first_breaks_repeat(step(3, 3), step(3, 2))),
+    Objection.in_trail(:first_off_notes(step(3, 3))),
   )
   text = objection_words(longest, trails, 1, crossroads()[0].prints[0])
   expect tui.wrap([tui.Run { text }], 78).size <= 2
