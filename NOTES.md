@@ -1,15 +1,12 @@
 # Notes
 
 ## Open questions about the spec
-- **Can two animals be on the slab at once?** The spec has only an order of arrival. Here each
-  animal crosses the whole slab before the next one arrives. The dance is looser: its arrivals
-  overlap, two dancers may share a spot, and when they all set off together, a print on top is often
-  stepped on before the one beneath.
-- **Does the player know the gaits?** On the first slabs the field notes give all of them. On later
-  ones, some or all of the steps are missing, and the player works them out.
-- **Is a wrong link refused?** No. The player may draw it, and a hint says what's wrong with it.
-- **May a hint fault a trail for its length?** The spec allows only foot, stride and order. Here a
-  hint also says when a trail has more prints than its card, though it crosses out none for that.
+- **Does a circle fault a true trail?** A true trail and a wrong one can tread on each other. The
+  hint can't tell which is wrong, so it names both, and may go to a print of the true one. That's
+  not taken to break rule 9: the true trail keeps its ✓, and what the hint says is true.
+- **Where should a hint go when a trail has two mistakes?** It goes to the first print only if
+  freeing that leaves no conflict in any link. So after two wrong `b`s, or with a wrong print at
+  each end, it can still go to a right print, where `x` frees right ones until `u`.
 
 ## Rules that must always hold
 1. No print is ever in two trails, or twice in one.
@@ -28,7 +25,11 @@
 10. What a hint says is true of the print that it takes me to or marks.
 
 ## Other rules that a player would notice
-- A trail has to have the number of prints on its animal's card. A longer one can be drawn.
+- Each animal crosses the whole slab before the next one arrives.
+- The first slab's cards give every gait. On later ones, some or all of the steps are left out.
+- A wrong link may be drawn, and a hint says what's wrong with it.
+- A trail has to have the number of prints on its animal's card. A longer one can be drawn. A hint
+  then says that it's too long, though it crosses out no print for that.
 - Every trail enters and leaves by a step over the slab's edge, and shows its whole gait at least
   twice. True gaits turn by a quarter at most.
 - A slab has 3 to 5 animals and at least 24 prints, with two at most on a spot. The animals are
@@ -45,6 +46,8 @@
 - Cutting a trail at its first print frees just that print.
 - Each slab keeps its trails and its undo until the player quits. `q` asks first if that would lose
   an unfinished one.
-- The dance repeats until the player leaves it: arrivals one by one, all together, and a bow.
+- The dance repeats until the player leaves it: arrivals one by one, all together, and a bow. Its
+  arrivals overlap, two dancers may share a spot, and when they all set off together, a print on top
+  is often stepped on before the one beneath.
 - While the terminal is too small, the game waits and takes no key but those for quitting.
 - The slab is drawn larger from 104 by 33 on. A terminal with only 16 colors gets none.
