@@ -1,12 +1,9 @@
 # Notes
 
 ## Open questions about the spec
-- **Does a circle fault a true trail?** A true trail and a wrong one can tread on each other. The
-  hint can't tell which is wrong, so it names both, and may go to a print of the true one. That's
-  not taken to break rule 9: the true trail keeps its ✓, and what the hint says is true.
-- **Where should a hint go when a trail has two mistakes?** It goes to the first print only if
-  freeing that leaves no conflict in any link. So after two wrong `b`s, or with a wrong print at
-  each end, it can still go to a right print, where `x` frees right ones until `u`.
+- **Should a ★ outlive damage to its slab's file?** It's kept in that file, so it's lost with the
+  trails when the file can't be read at all, and the game says so. That's not taken to break rule 13,
+  since nothing done in the game caused it. Explaining the slab again earns it back.
 
 ## Rules that must always hold
 1. No print is ever in two trails, or twice in one.
@@ -23,6 +20,10 @@
    slab by its gait.
 9. An animal's true trail always gets its ✓, and no hint faults it.
 10. What a hint says is true of the print that it takes me to or marks.
+11. A slab comes back with exactly the trails and order that were last saved for it, or the game says
+    that it couldn't.
+12. Whatever is in the folder, no print is in two trails, and only an explained slab dances.
+13. Only explaining a slab gives it a ★, and nothing that I do in the game takes one away.
 
 ## Other rules that a player would notice
 - Each animal crosses the whole slab before the next one arrives.
@@ -38,14 +39,36 @@
   open may be wrong, and a wrong trail may get a right link ruled out.
 - A hint looks first for a bad link or a trail that's too long, then for an end that falls short of
   an edge, and then for a circle, whichever animal is chosen. It names the step that falls short.
+- A circle may name a true trail along with a wrong one, and the hint may go to a print of the true
+  one. That doesn't break rule 9: the trail keeps its ✓, and what the hint says is true.
+- With two mistakes in a trail, a hint may go to a right print.
 - The order in which the animals are listed never rules out a link. Only stamps that no order could
   explain do.
-- A hint stays while the cursor moves, and while the player looks at the guide or another slab. Any
-  other action ends it. If it speaks of "this print" or "here", and the cursor has left that print,
-  the print is marked `!` and the hint says "at the !".
+- A hint stays while the cursor moves, and while the player looks at the guide, the shelf or another
+  slab. Any other action ends it. If it speaks of "this print" or "here", and the cursor has left
+  that print, the print is marked `!` and the hint says "at the !".
 - Cutting a trail at its first print frees just that print.
-- Each slab keeps its trails and its undo until the player quits. `q` asks first if that would lose
-  an unfinished one.
+- Each slab keeps its trails, its order of arrival and its ★ between sittings. Undo, hints, the cursor
+  and the chosen animal last until the player quits.
+- A change is saved within a second, and before the game ends. Killing the game damages nothing, and
+  only looking at a slab changes nothing that's kept of it.
+- With no number, the game opens the slab that was opened last in any window, or slab 1 if that isn't
+  known. The guide opens by itself only at the start, on slab 1, if no slab has a linked print or a
+  ★. It stays shut if it would hide the message that slab 1 couldn't be brought back.
+- `c` frees every print, puts the animals in their first order and chooses the first. One `u` takes
+  it back. In the dance, `u` is offered, and acts, only if there's something to undo.
+- The shelf lists the open slab, and each that has a linked print or a ★. A slab that this game has
+  opened is listed as it stands here. One whose file can't be read isn't listed until it's opened.
+- On the shelf, choosing stops at the first and last rows. Typed digits are dropped when a row is
+  chosen or the number is refused.
+- If a save fails, play goes on, the screen says "not saved", and all that's unsaved is tried again at
+  each change and at quitting. Just then, `q` asks first and the parting line is printed, even on
+  slab 1. Failing to note which slab is open counts too.
+- A slab whose file is damaged, doesn't fit it or can't be read opens fresh, and says so until the
+  first action. A damaged file stays where it is until the slab's next save, which sets it aside
+  under a new name. While a file can't be read, its slab isn't saved.
+- With two windows on one slab, the last change wins, whole, and a ★ from either stays. A save that's
+  tried again doesn't replace a change that was made later, by the machine's clock.
 - The dance repeats until the player leaves it: arrivals one by one, all together, and a bow. Its
   arrivals overlap, two dancers may share a spot, and when they all set off together, a print on top
   is often stepped on before the one beneath.
