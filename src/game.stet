@@ -50,6 +50,8 @@ pub fn Game.trail(self) -> read Trail { @tracing.trails[@selected] }
 
 pub fn Game.print_at_cursor(self) -> Print? { @cursor.print(@tracing.slab) }
 
+pub fn Game.can_undo(self) -> Bool { not @past.is_empty() }
+
 pub type Action =
   | move(Heading)
   // Selects the animal that's this many places later, going round at the ends.
@@ -60,6 +62,8 @@ pub type Action =
   | take_trail
   // Moves the selected animal this many places later in the order of arrival.
   | arrive_later(Int)
+  // Frees every print, and puts the animals in their first order.
+  | start_over
   | undo
   | hint
 
@@ -86,6 +90,7 @@ fn Game.apply(edit self, action: Action) {
     :cut => @cut()
     :take_trail => @take_trail()
     :arrive_later(places) => @arrive_at(@selected + places)
+    :start_over => @start_over()
     :undo => @undo()
     :hint => @give_hint()
   }
@@ -148,6 +153,13 @@ fn Game.arrive_at(edit self, place: Int) {
     @tracing.swap_arrivals(@selected, place)
     @selected = place
   }
+}
+
+fn Game.start_over(edit self) {
+  proved require @hint is none
+
+  @tracing = Tracing.new(@tracing.slab)
+  @selected = 0
 }
 
 fn Game.undo(edit self) {

@@ -92,6 +92,7 @@ const some_actions: List<Action> = [
   :take_trail,
   :arrive_later(1),
   :arrive_later(-1),
+  :start_over,
 ]
 
 test "undo goes back through every change, one at a time" (choices: List<u8>) {

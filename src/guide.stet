@@ -8,7 +8,6 @@ const page = [
   "Long ago some animals crossed this mud, one after another, from edge to edge.",
   "Link *every print* into a trail, and list the animals in *order of arrival*.",
   "A card gives each animal's kind of feet, its number of prints and its gait.",
-  "",
   "*Foot*    *(↗* is a left foot and *↗)* a right one, and they alternate. An animal",
   "        has either pads *( )* or claws *\{ }*.",
   "*Stride*  A step is a turn and then 1 to 3 spots, and its print points the way",
@@ -23,6 +22,7 @@ const page = [
   "*Backspace*     unlink its last print     *h*    hint",
   "*x*             cut a trail here          *n p*  next slab, previous slab",
   "*u*             undo                      *q*    quit",
+  "*c*             start the slab over",
   "",
   "To begin, look near an edge for a print that points inward.",
 ]

@@ -37,7 +37,7 @@ fn respond(edit app: App, has_room: Bool) {
 
   if app.game.tracing.is_explained() { run_dance(edit app.game) } else { read_keys(edit app.game) }
 
-  if is_typed('u') { app.game.act(:undo) }
+  if is_typed('c') { app.game.act(:start_over) }
   if is_typed('n') { app.turn_to(1) }
   if is_typed('p') { app.turn_to(-1) }
   if is_typed('?') { app.is_guide_open = true }
@@ -62,11 +62,13 @@ fn read_keys(edit game: Game) {
   if is_typed('[') { game.act(:arrive_later(-1)) }
   if is_typed(']') { game.act(:arrive_later(1)) }
   if is_typed('h') { game.act(:hint) }
+  if is_typed('u') { game.act(:undo) }
 }
 
 fn run_dance(edit game: Game) {
   if ui.every("dance", stage.tick) { game.dance_ticks += 1 }
   if is_typed('r') { game.dance_ticks = 0 }
+  if game.can_undo() and is_typed('u') { game.act(:undo) }
 }
 
 fn is_typed(key: Char) -> Bool { ui.is_pressed(:char(key)) }
@@ -134,12 +136,10 @@ fn draw_dance(edit frame: Frame, at: Layout, game: Game) {
 
   figure = stage.draw(edit frame, at, game.tracing, game.dance_ticks)
   draw_message(edit frame, at, wording.caption(figure), palette.strong)
-  draw_keys(edit frame, at, [
-    ("n", "next slab"),
-    ("r", "from the top"),
-    ("u", "back to the slab"),
-    ("q", "quit"),
-  ])
+  var keys: List<(Str, Str)> = [("n", "next slab"), ("r", "from the top"), ("c", "start over")]
+  if game.can_undo() { keys.push(("u", "back to the slab")) }
+  keys.push(("q", "quit"))
+  draw_keys(edit frame, at, keys)
 }
 
 fn draw_puzzle(edit frame: Frame, at: Layout, game: Game) {

@@ -297,3 +297,23 @@ test "q quits from a screen that's too small" {
   _ = player.press("q")
   expect player.session.has_quit()
 }
+
+test "c starts over from the puzzle or the dance, and one u takes it all back" {
+  var player = Player.new(1)
+  fresh = player.app.game.tracing
+  _ = if each(true, false) { player.solve() } else { player.press(" ]") }
+  before = player.app.game.tracing
+  expect Screen(player.press("c")).cards().map(card => (card.animal.species, card.linked))
+    == [(:dasher, 0), (:hornface, 0), (:tallneck, 0)]
+  expect player.app.game.tracing == fresh
+
+  // Starting over twice is still one change.
+  _ = player.press("cu")
+  expect player.app.game.tracing == before
+}
+
+test "the dance offers c and u" {
+  var player = Player.new(1)
+  expect player.solve().text().lines()[23].trim()
+    == "n next slab   r from the top   c start over   u back to the slab   q quit"
+}
