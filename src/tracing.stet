@@ -28,6 +28,33 @@ pub fn Tracing.new(take slab: Slab) -> Tracing {
   Tracing { slab, trails }
 }
 
+// Takes trails that come from outside the game. Returns none unless they're an account of this
+// slab.
+pub fn Tracing.of(slab: Slab, trails: [Trail]) -> Tracing? {
+  claim (result is not none) == rules.is_account_of(trails, slab)
+  claim if result is some(account) { account.slab == slab and account.trails == trails }
+
+  fits = trails.size == slab.animals.size
+    and slab.animals.all(animal => trails.any(trail => trail.animal == animal))
+    and trails.all(trail => trail.prints.all(print => slab.prints.has(print)))
+    and not repeats_a_print(trails)
+  if fits { Tracing { slab, trails } } else { none }
+}
+
+fn repeats_a_print(trails: [Trail]) -> Bool {
+  claim result == not rules.shares_no_print(trails)
+
+  any a in 0..trails.size {
+    any b in 0..trails.size {
+      any i in 0..trails[a].prints.size {
+        any j in 0..trails[b].prints.size {
+          (a != b or i != j) and trails[a].prints[i] == trails[b].prints[j]
+        }
+      }
+    }
+  }
+}
+
 // The print is on the slab, and in no trail.
 pub spec fn Tracing.is_free(self, print: Print) -> Bool {
   @slab.prints.has(print) and every trail in @trails { not trail.prints.has(print) }
