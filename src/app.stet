@@ -11,14 +11,19 @@ pub type App {
 
 // Someone who asks for a later slab has played before.
 pub fn App.new(number: SlabNumber) -> App {
-  App { game: Game.new(number), is_guide_open: number == 1 }
+  App { game: Game.new(number, :nothing), is_guide_open: number == 1 }
 }
 
 // Goes this many slabs on, if there's such a slab. The one that's left is kept as it is.
 pub fn App.turn_to(edit self, offset: Int) {
   sum = @game.number.checked_add(offset) else return
   number = SlabNumber.of(sum) else return
-  next: Game = if @shelved.swap_remove(number) is some(kept) { kept } else { Game.new(number) }
+  next: Game = if @shelved.swap_remove(number) is some(kept) {
+    kept
+  } else {
+    Game.new(number, :nothing)
+  }
+
   left = replace(edit @game, next)
   @shelved[left.number] = Frozen.of(left)
 }

@@ -3,6 +3,7 @@ import ./cursor { Cursor }
 import ./hints { Hint }
 import ./order
 import ./quarry { SlabNumber }
+import ./record { Found, Record }
 import ./rules
 import ./slab { Heading, Print, Species, Trail }
 import ./tracing { End, Tracing }
@@ -16,11 +17,18 @@ pub type Refusal =
   | empty_trail
   | nothing_to_undo
 
+// Why a slab has opened fresh, though something was kept for it.
+pub type Loss = damaged | unreadable
+
 data Snapshot { tracing: Tracing, selected: Size }
 
 pub type Game {
   pub readonly number: SlabNumber,
   pub readonly tracing: Tracing,
+  // Whether the player has ever explained this slab.
+  pub readonly has_star: Bool = false,
+  // This is shown until the first action.
+  pub readonly loss: Loss? = none,
   pub readonly cursor: Cursor,
   // The place, in the order of arrival, of the animal that's being traced.
   pub readonly selected: Size = 0,
@@ -38,12 +46,53 @@ pub type Game {
   claim every earlier in @past {
     earlier.tracing.slab == @tracing.slab and earlier.selected < earlier.tracing.trails.size
   }
+  // Nothing takes a star away.
+  claim every method {
+    if old @has_star { @has_star }
+  }
   // A hint that's showing is the one for the trails and the animal as they are now.
   claim if @hint is some(shown) { shown == hints.hint(@tracing, @selected) }
 
-pub fn Game.new(number: SlabNumber) -> Game {
+pub fn Game.new(number: SlabNumber, found: Found) -> Game {
+  claim result.number == number
+
+  // What was kept comes back exactly, unless the game says that it couldn't.
+  claim if result.loss is none {
+    found is :nothing or (found is :intact(kept) and result.tracing.trails == kept.trails)
+  }
+
+  // It does come back if it fits the slab.
+  claim if found is :intact(kept) and kept.fits(result.tracing.slab) { result.loss is none }
+  claim result.has_star == (found is :intact(kept) and kept.has_star)
+
   jumble = quarry.dig(number)
-  Game { number, cursor: Cursor.on(jumble, jumble.prints[0]), tracing: Tracing.new(jumble) }
+  restored = if found is :intact(kept) { kept.tracing_on(jumble) } else { none }
+  loss: Loss? = match found {
+    :nothing => none
+    :intact(_) => if restored is none { :damaged } else { none }
+    :damaged => :damaged
+    :unreadable => :unreadable
+  }
+
+  Game {
+    number,
+    has_star: found is :intact(kept) and kept.has_star,
+    loss,
+    cursor: Cursor.on(jumble, jumble.prints[0]),
+    tracing: restored else Tracing.new(jumble),
+  }
+}
+
+pub fn Game.to_record(self) -> Record {
+  claim result.number == @number and result.trails == @tracing.trails
+  claim result.has_star == @has_star and result.fits(@tracing.slab)
+
+  Record {
+    number: @number,
+    print_count: @tracing.slab.prints.size,
+    trails: @tracing.trails,
+    has_star: @has_star,
+  }
 }
 
 pub fn Game.trail(self) -> read Trail { @tracing.trails[@selected] }
@@ -68,12 +117,16 @@ pub type Action =
   | hint
 
 pub fn Game.act(edit self, action: Action) {
+  claim @has_star == (old @has_star or rules.is_explanation(@tracing.trails, @tracing.slab))
+
   before = Snapshot { tracing: @tracing, selected: @selected }
   @refusal = none
+  @loss = none
   @dance_ticks = 0
   if action is not :move(_) { @hint = none }
   @apply(action) catch refusal { @refusal = refusal }
   if action is not :undo and @tracing != before.tracing { @past.push(Frozen.of(before)) }
+  if @tracing.is_explained() { @has_star = true }
 }
 
 fn Game.apply(edit self, action: Action) {

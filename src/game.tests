@@ -361,3 +361,38 @@ test "a wrong print at either end of right ones is blamed, wherever the trail ca
 test "so it is on any slab" (number: SlabNumber, from: u8, size: u8) {
   check_blames(number, from % 6, 1 + size % 12)
 }
+
+test "explaining a slab gives it a star, which nothing takes away" (choices: List<u8>) {
+  [dasher, mudpup, tallneck] = crossroads() else panic("there are three")
+  var game = game_of(traced(slab_of(crossroads()), [mudpup, dasher, tallneck]))
+  game.act(:hint)
+  expect not game.has_star
+  game.act(:arrive_later(1))
+  expect game.has_star
+  actions = some_actions + [:undo, :hint]
+  for choice in choices {
+    game.act(actions[choice % actions.size])
+    expect game.has_star
+  }
+}
+
+test "a game comes back from its record, without its undo, hint, cursor or chosen animal" {
+  var game = Game.new(2, :nothing)
+  fresh = game
+  for action in some_actions[5..7] + [:arrive_later(1), :move(:south), :hint] { game.act(action) }
+  expect game.tracing.linked_count() == 1 and game.selected == 1
+  expect Game.new(2, :intact(game.to_record())) == Game { ..fresh, tracing: game.tracing }
+}
+
+test "a slab that can't be brought back opens fresh, and says why until the first action" {
+  fresh = Game.new(2, :nothing)
+  (found, reason): (Found, Loss) = each(
+    (Found.damaged, Loss.damaged),
+    (Found.unreadable, Loss.unreadable),
+    (Found.intact(Record { ..with_dasher_traced().to_record(), number: 2 }), Loss.damaged),
+  )
+  var game = Game.new(2, found)
+  expect fresh.loss is none and game == Game { ..fresh, loss: reason }
+  game.act(:move(:south))
+  expect game.loss is none
+}

@@ -23,10 +23,12 @@ pub fn decode(saved: [u8], number: SlabNumber) -> Found {
   if kept.number == number { :intact(kept) } else { :damaged }
 }
 
-// Returns none if the record doesn't fit this slab.
+pub spec fn Record.fits(self, jumble: Slab) -> Bool {
+  @print_count == jumble.prints.size and rules.is_account_of(@trails, jumble)
+}
+
 pub fn Record.tracing_on(self, jumble: Slab) -> Tracing? {
-  claim (result is not none)
-    == (@print_count == jumble.prints.size and rules.is_account_of(@trails, jumble))
+  claim (result is not none) == @fits(jumble)
   claim if result is some(account) { account.slab == jumble and account.trails == @trails }
 
   if @print_count != jumble.prints.size { return none }

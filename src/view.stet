@@ -147,7 +147,9 @@ fn draw_puzzle(edit frame: Frame, at: Layout, game: Game) {
 
   board.draw(edit frame, at, game)
   field_notes.draw(edit frame, at, game.tracing.trails, game.selected)
-  if game.refusal is some(reason) {
+  if game.loss is some(reason) {
+    draw_message(edit frame, at, wording.loss(reason), palette.warning)
+  } else if game.refusal is some(reason) {
     draw_message(edit frame, at, wording.refusal(reason), palette.warning)
   } else if game.hint is some(hint) {
     draw_message(edit frame, at, wording.hint(game, hint), palette.advice)

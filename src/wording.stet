@@ -1,7 +1,7 @@
 // What the game says to the player.
 import ./conflicts { Conflict }
 import ./dance { Figure }
-import ./game { Game, Refusal }
+import ./game { Game, Loss, Refusal }
 import ./hints { Hint, Objection, RuledOut }
 import ./slab { Print, Step, Trail, Turn, step_between }
 
@@ -34,6 +34,11 @@ pub fn refusal(reason: Refusal) -> Text {
     :empty_trail => "This animal has no prints to take back."
     :nothing_to_undo => "There's nothing to undo."
   }
+}
+
+pub table loss(reason: Loss) -> Str {
+  :damaged    => "What was kept for this slab is damaged, so it opens fresh. The damaged file will be set aside, and not overwritten."
+  :unreadable => "What was kept for this slab couldn't be read, so it opens fresh."
 }
 
 pub table caption(figure: Figure) -> Str {
