@@ -1,0 +1,56 @@
+// The folder in which progress is kept. Each slab has a file of its own, so that damage to one
+// leaves the others alone. No other module uses files.
+import io
+import settings
+import ./quarry { SlabNumber }
+import ./record { Found, Record }
+import ./slab { Slab }
+
+type NoFolder {}
+
+fn folder() -> Path {
+  settings.path("XDG_STATE_HOME/footprints")
+    else settings.path("HOME/.local/state/footprints")
+    else fail NoFolder {}
+}
+
+fn file_name(number: SlabNumber) -> Text { "slab-{number}" }
+
+// Returns none if there's no such file. A pipe or a folder in its place reads as a damaged file.
+fn contents(name: Str) -> List<u8>? {
+  home = folder() catch NoFolder(_) { return none }
+  stat = try io.stat("{home}/{name}")
+  if stat.kind is :file { io.read("{home}/{name}") } else { List<u8>() }
+}
+
+// This changes nothing, so a damaged slab says so each time that it's opened, until it's saved
+// anew.
+pub fn load(number: SlabNumber) -> Found {
+  saved = contents(file_name(number)) catch _ { return :unreadable }
+  record.decode(saved else return :nothing, number)
+}
+
+type Unreadable {}
+
+// `jumble` is the slab that the record is of.
+pub fn save(ours: Record, jumble: Slab) {
+  name = file_name(ours.number)
+  io.make_folders(folder())
+  match load(ours.number) {
+    :nothing => {}
+    :intact(theirs) => if theirs.tracing_on(jumble) is none { set_aside(name) }
+    :damaged => set_aside(name)
+    // It may well be whole, and readable again later.
+    :unreadable => fail Unreadable {}
+  }
+
+  io.save("{folder()}/{name}", ours.encode())
+}
+
+// Gives a file the first name that's free of NAME.damaged-1, NAME.damaged-2 and so on.
+fn set_aside(name: Str) {
+  home = folder()
+  var count = 1
+  while io.exists("{home}/{name}.damaged-{count}") { count += 1 }
+  io.rename_new("{home}/{name}", "{home}/{name}.damaged-{count}")
+}

@@ -1,0 +1,87 @@
+import system { FakeDisk, FakeEnv }
+import ./samples { crossroads, slab_of }
+
+with Env = FakeEnv { vars: Map.of_pairs([("XDG_STATE_HOME", "state")]) },
+  Fs, Disk, FileInfo, FileControl = FakeDisk.new()
+
+// Dasher has this many prints.
+fn sample(number: SlabNumber, linked: Size) -> Record {
+  var trails = crossroads()
+  trails[0].prints.truncate(linked)
+  Record { number, print_count: 15, trails, has_star: false }
+}
+
+fn keep(kept: Record) { save(kept, slab_of(crossroads())) }
+
+const first_file = "state/footprints/slab-1"
+
+test "each slab loads as it was last saved" {
+  expect load(1) is :nothing
+  for kept in [sample(1, 1), sample(2, 2), sample(1, 3)] { keep(kept) }
+  expect load(1) == :intact(sample(1, 3)) and load(2) == :intact(sample(2, 2))
+  expect load(3) is :nothing and Fs.files.size == 2
+}
+
+test "the folder is under the home folder if XDG_STATE_HOME is unset or empty" {
+  Env.vars = Map.of_pairs([("HOME", "home")])
+  if each(true, false) { Env.vars["XDG_STATE_HOME"] = "" }
+  keep(sample(1, 1))
+  expect Fs.files.keys() == ["home/.local/state/footprints/slab-1"]
+}
+
+test "with no home at all, nothing is found and nothing can be saved" {
+  Env.vars = Map()
+  expect load(1) is :nothing
+  expect keep(sample(1, 1)) fails NoFolder {}
+}
+
+test "whatever is damaged or doesn't fit is set aside by the next save, and never overwritten" {
+  keep(sample(2, 2))
+  bad_files: List<List<u8>> = [
+    [],
+    copy sample(1, 1).encode()[..40],
+    sample(2, 2).encode(),
+    Record { ..sample(1, 1), trails: [] }.encode(),
+  ]
+  for bad in bad_files {
+    Fs.files[first_file] = bad
+    _ = load(1)
+    expect Fs.files.get(first_file) == bad
+    keep(sample(1, 3))
+  }
+
+  expect load(1) == :intact(sample(1, 3)) and load(2) == :intact(sample(2, 2))
+  for at, bad in bad_files { expect Fs.files.get("{first_file}.damaged-{at + 1}") == bad }
+}
+
+test "a folder in a file's place is set aside too" {
+  Fs.write_file("{first_file}/inside", "mine")
+  expect load(1) is :damaged
+  keep(sample(1, 1))
+  expect load(1) == :intact(sample(1, 1)) and Fs.files.has("{first_file}.damaged-1/inside")
+}
+
+test "a file that can't be read isn't replaced" {
+  keep(sample(1, 1))
+  Fs.denied = [first_file]
+  expect load(1) is :unreadable
+  expect keep(sample(1, 2)) fails Unreadable {}
+  Fs.denied = []
+  expect load(1) == :intact(sample(1, 1))
+}
+
+test "a power cut at any point in a save leaves the old record or the new" {
+  keep(sample(1, 1))
+  Disk.power_loss_after = each(0..12)
+  was_saved = {
+    keep(sample(1, 2))
+    true
+  } catch _ {
+    false
+  }
+
+  Disk.restart(each(0..6))
+  expect load(1) == :intact(sample(1, 2)) or (not was_saved and load(1) == :intact(sample(1, 1)))
+  keep(sample(1, 3))
+  expect load(1) == :intact(sample(1, 3))
+}
