@@ -1,55 +1,48 @@
-// One sitting: the slab that's being played, and the others that the player has visited.
-import ./game { Game }
+// One sitting: the slab that's being played, the others that the player has visited, and what's
+// still to be saved of them.
+import ./game { Action, Game }
 import ./quarry { SlabNumber }
+import ./store
 
 pub type App {
   pub game: Game,
   pub is_guide_open: Bool = false,
   pub is_confirming_quit: Bool = false,
-  shelved: Map<SlabNumber, Frozen<Game>> = Map(),
+  visited: Map<SlabNumber, Frozen<Game>> = Map(),
+  // Only a slab that has been changed is saved, since another window may be playing the others.
+  unsaved: Map<SlabNumber, Frozen<Game>> = Map(),
 }
 
 // Someone who asks for a later slab has played before.
-pub fn App.new(number: SlabNumber) -> App {
-  App { game: Game.new(number, :nothing), is_guide_open: number == 1 }
+pub fn App.new(number: SlabNumber) -> App { App { game: load(number), is_guide_open: number == 1 } }
+
+fn load(number: SlabNumber) -> Game { Game.new(number, store.load(number)) }
+
+// Saves at once if the action changes the trails or their order.
+pub fn App.act(edit self, action: Action) {
+  before = @game.tracing.trails
+  @game.act(action)
+  if @game.tracing.trails != before {
+    @unsaved[@game.number] = Frozen.of(@game)
+    @save()
+  }
 }
 
 // Goes this many slabs on, if there's such a slab. The one that's left is kept as it is.
 pub fn App.turn_to(edit self, offset: Int) {
   sum = @game.number.checked_add(offset) else return
   number = SlabNumber.of(sum) else return
-  next: Game = if @shelved.swap_remove(number) is some(kept) {
-    kept
-  } else {
-    Game.new(number, :nothing)
-  }
-
+  next: Game = if @visited.swap_remove(number) is some(kept) { kept } else { load(number) }
   left = replace(edit @game, next)
-  @shelved[left.number] = Frozen.of(left)
+  @visited[left.number] = Frozen.of(left)
 }
 
-// Whether quitting would lose trails on a slab that isn't explained yet.
-pub fn App.has_unfinished_work(self) -> Bool {
-  is_unfinished(@game) or @shelved.any((_, kept) => is_unfinished(kept))
+// Tries to save all that isn't saved yet. What fails is left for the next try.
+pub fn App.save(edit self) {
+  for changed in @unsaved.values() {
+    store.save(changed.to_record(), changed.tracing.slab) catch _ { continue }
+    _ = @unsaved.swap_remove(changed.number)
+  }
 }
 
-fn is_unfinished(played: Game) -> Bool {
-  played.tracing.linked_count() > 0 and not played.tracing.is_explained()
-}
-
-test "a slab is as it was left, when the player comes back to it" {
-  var app = App.new(1)
-  app.game.act(:link(:first))
-  left = app.game.tracing
-  app.turn_to(1)
-  expect app.game.number == 2 and app.game.tracing.linked_count() == 0 and app.has_unfinished_work()
-  app.turn_to(-1)
-  expect app.game.tracing == left
-}
-
-test "there's no slab before the first or after the last" {
-  (number, offset) = each((1, -1), (Int.max_value(), 1))
-  var app = App.new(number)
-  app.turn_to(offset)
-  expect app.game.number == number
-}
+pub fn App.is_saved(self) -> Bool { @unsaved.is_empty() }

@@ -29,9 +29,15 @@ fn screen_options() -> ui.Options {
 // Takes over the terminal, runs the view until it ends, and then puts the terminal back.
 fn run_on_screen(edit app: App) -> ui.Ending {
   (ending, received) = terminal.full_screen(time_to_stop, screen => with ScreenIo = screen.io() {
-    ui.run(edit app, screen_options(), (edit draft, edit provider) => with ui.View = edit provider {
-      view.show(edit draft)
-    })
+    reason = ui.run(
+      edit app,
+      screen_options(),
+      (edit draft, edit provider) => with ui.View = edit provider { view.show(edit draft) },
+    )
+
+    // A signal cancels this task, and a save then works only as a cleanup.
+    as_cleanup(() => app.save())
+    reason
   })
 
   // If a signal stopped the program, it exits by that signal once main has returned.
@@ -46,7 +52,7 @@ fn main() -> u8 {
     return io.report(1, "footprints: can't use the terminal: {e}")
   }
 
-  if app.game.number > 1 {
+  if not app.is_saved() {
     Console.print("To come back to this slab, run: footprints {app.game.number}")
   }
 

@@ -1,9 +1,11 @@
 // These tests run the real main on a fake terminal. Time is simulated, so waiting takes no time.
 import sockets { FakeSignals }
-import system { FakeEnv, FakeLog, FakeStdin, FakeStdout }
+import system { FakeDisk, FakeEnv, FakeLog, FakeStdin, FakeStdout }
+import tasks
 import unix { FakeTerminal }
 
-with Env = FakeEnv.new(),
+with Env = FakeEnv { vars: Map.of_pairs([("XDG_STATE_HOME", "state")]) },
+  Fs, Disk, FileInfo, FileControl = FakeDisk.new(),
   Log = FakeLog.new(),
   Signals = FakeSignals.new(),
   Stdin = FakeStdin { input: [], stays_open: true },
@@ -37,12 +39,37 @@ test "it says so if there's no terminal" {
   expect main() == 1 and Log.lines.any(line => line.contains("can't use the terminal"))
 }
 
-test "it begins at the slab that's named, and says how to come back" {
+test "it begins at the slab that's named, and says how to come back if it couldn't save" {
   run_as_written()
+  is_full = each(true, false)
+  if is_full { Fs.free_bytes = 0 }
   Env.arguments = ["12"]
-  Stdin.after(1s, "nq")
+  Stdin.after(1s, " nqy")
   expect main() == 0
-  expect Stdout.out.contains("No. 12") and Stdout.out.contains("run: footprints 13")
+  expect Stdout.out.contains("No. 12") and Stdout.out.contains("run: footprints 13") == is_full
+}
+
+test "a save that failed is tried again, however the game is ended" {
+  run_as_written()
+  Env.arguments = ["2"]
+  Fs.free_bytes = 0
+  Stdin.after(1s, " ")
+  match each(0..4) {
+    0 => Stdin.after(3s, "q")
+    1 => Stdin.after(3s, "\x03")
+    2 => Signals.after(3s, :hup)
+    else => Signals.after(3s, :term)
+  }
+
+  _ = tasks.all(
+    () => main(),
+    () => {
+      _ = tasks.sleep(2s)
+      Fs.free_bytes = 1_000_000
+    },
+  )
+  expect Stdout.out.contains("not saved") and not Stdout.out.contains("To come back")
+  expect App.new(2).game.tracing.linked_count() == 1
 }
 
 test "a slab's number has to be 1 or more" {
@@ -63,7 +90,7 @@ test "Backspace unlinks on a terminal that sends it as Ctrl-H" {
   run_as_written()
   Stdin.after(1s, "  ")
   Stdin.after(2s, "\x08")
-  Stdin.after(3s, "qy")
+  Stdin.after(3s, "q")
   expect main() == 0
   (_, some(after_link)) = Stdout.out.cut_bytes("1/8") else panic("nothing was linked")
   expect after_link.contains("0/8")
@@ -81,6 +108,7 @@ test "Shift-Tab chooses the previous animal on the Linux console, which sends it
 // Returns all that's drawn when this key is pressed on the first slab, with a trail begun.
 fn drawn_with(key: Str) -> List<u8> {
   Stdout.out.clear()
+  Fs.files.clear()
   Stdin.after(1s, "  sss")
   Stdin.after(2s, key)
   Stdin.after(3s, "\x03")

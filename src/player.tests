@@ -1,6 +1,7 @@
 // Plays the game by keys, for the tests of several modules. A Session runs the view with no
 // terminal.
 import random { Rng }
+import system { FakeDisk, FakeEnv }
 import extra/term_ui as ui
 import extra/tui { Frame }
 import ./app { App }
@@ -11,18 +12,38 @@ import ./solver
 import ./stage
 import ./view
 
-pub data Player { app: App, session: ui.Session }
+// Each player has a disk of its own, which begins with nothing kept.
+pub data Player { app: App, session: ui.Session, disk: FakeDisk }
 
+fn environment() -> FakeEnv {
+  FakeEnv { vars: Map.of_pairs([("XDG_STATE_HOME", "state")]) }
+}
+
+pub fn Player.start(take disk: FakeDisk, number: SlabNumber) -> Player {
+  app = with Env = environment(), Fs, Disk, FileInfo, FileControl = edit disk { App.new(number) }
+  Player { app, session: ui.Session.new((80, 24)), disk }
+}
+
+// Begins with the guide closed.
 pub fn Player.new(number: SlabNumber) -> Player {
-  var app = App.new(number)
-  app.is_guide_open = false
-  Player { app, session: ui.Session.new((80, 24)) }
+  var player = Player.start(FakeDisk.new(), number)
+  player.app.is_guide_open = false
+  player
+}
+
+// Returns a player whose game can't save.
+pub fn Player.with_full_disk(number: SlabNumber) -> Player {
+  var player = Player.new(number)
+  player.disk.free_bytes = 0
+  player
 }
 
 // Returns the frame that's shown after these keys.
 pub fn Player.press(edit self, keys: Str) -> Frame {
   @session.send_keys(keys)
-  @session.render((edit provider) => with ui.View = edit provider { view.show(edit @app) })
+  with Env = environment(), Fs, Disk, FileInfo, FileControl = edit @disk {
+    @session.render((edit provider) => with ui.View = edit provider { view.show(edit @app) })
+  }
 }
 
 // Walks the cursor to a print, by keys.

@@ -35,40 +35,41 @@ fn respond(edit app: App, has_room: Bool) {
     return
   }
 
-  if app.game.tracing.is_explained() { run_dance(edit app.game) } else { read_keys(edit app.game) }
+  if app.game.tracing.is_explained() { run_dance(edit app) } else { read_keys(edit app) }
 
-  if is_typed('c') { app.game.act(:start_over) }
+  if is_typed('c') { app.act(:start_over) }
   if is_typed('n') { app.turn_to(1) }
   if is_typed('p') { app.turn_to(-1) }
   if is_typed('?') { app.is_guide_open = true }
 }
 
 fn ask_to_quit(edit app: App) {
-  if app.has_unfinished_work() { app.is_confirming_quit = true } else { ui.quit() }
+  app.save()
+  if app.is_saved() { ui.quit() } else { app.is_confirming_quit = true }
 }
 
-fn read_keys(edit game: Game) {
-  if ui.is_pressed(:up) or is_typed('w') { game.act(:move(:north)) }
-  if ui.is_pressed(:left) or is_typed('a') { game.act(:move(:west)) }
-  if ui.is_pressed(:down) or is_typed('s') { game.act(:move(:south)) }
-  if ui.is_pressed(:right) or is_typed('d') { game.act(:move(:east)) }
-  if ui.is_pressed(:tab) { game.act(:select_later(1)) }
-  if is_shift_tab_pressed() { game.act(:select_later(-1)) }
-  if is_typed(' ') or ui.is_pressed(:enter) { game.act(:link(:last)) }
-  if is_typed('b') { game.act(:link(:first)) }
-  if is_backspace_pressed() { game.act(:unlink_last) }
-  if is_typed('x') { game.act(:cut) }
-  if is_typed('t') { game.act(:take_trail) }
-  if is_typed('[') { game.act(:arrive_later(-1)) }
-  if is_typed(']') { game.act(:arrive_later(1)) }
-  if is_typed('h') { game.act(:hint) }
-  if is_typed('u') { game.act(:undo) }
+fn read_keys(edit app: App) {
+  if ui.is_pressed(:up) or is_typed('w') { app.act(:move(:north)) }
+  if ui.is_pressed(:left) or is_typed('a') { app.act(:move(:west)) }
+  if ui.is_pressed(:down) or is_typed('s') { app.act(:move(:south)) }
+  if ui.is_pressed(:right) or is_typed('d') { app.act(:move(:east)) }
+  if ui.is_pressed(:tab) { app.act(:select_later(1)) }
+  if is_shift_tab_pressed() { app.act(:select_later(-1)) }
+  if is_typed(' ') or ui.is_pressed(:enter) { app.act(:link(:last)) }
+  if is_typed('b') { app.act(:link(:first)) }
+  if is_backspace_pressed() { app.act(:unlink_last) }
+  if is_typed('x') { app.act(:cut) }
+  if is_typed('t') { app.act(:take_trail) }
+  if is_typed('[') { app.act(:arrive_later(-1)) }
+  if is_typed(']') { app.act(:arrive_later(1)) }
+  if is_typed('h') { app.act(:hint) }
+  if is_typed('u') { app.act(:undo) }
 }
 
-fn run_dance(edit game: Game) {
-  if ui.every("dance", stage.tick) { game.dance_ticks += 1 }
-  if is_typed('r') { game.dance_ticks = 0 }
-  if game.can_undo() and is_typed('u') { game.act(:undo) }
+fn run_dance(edit app: App) {
+  if ui.every("dance", stage.tick) { app.game.dance_ticks += 1 }
+  if is_typed('r') { app.game.dance_ticks = 0 }
+  if app.game.can_undo() and is_typed('u') { app.act(:undo) }
 }
 
 fn is_typed(key: Char) -> Bool { ui.is_pressed(:char(key)) }
@@ -105,11 +106,16 @@ fn draw(edit frame: Frame, app: App) {
       if app.is_confirming_quit { "Press y to quit." } else { "Enlarge the window." },
       palette.plain,
     )
+    if not app.is_saved() { frame.put(0, 2, wording.not_saved, palette.warning) }
     return
   }
 
   frame.put(at.left + 1, at.top, "Footprints in the Slab", palette.strong)
   frame.put(at.left + 25, at.top, "No. {game.number}", palette.muted)
+  if not app.is_saved() {
+    frame.put(at.notes_left(), at.top, wording.not_saved, palette.warning)
+  }
+
   if app.is_guide_open {
     guide.draw(edit frame, at)
     draw_keys(edit frame, at, [("any key", "to the slab"), ("?", "shows this page again")])

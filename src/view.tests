@@ -1,4 +1,5 @@
 import random
+import system { FakeDisk }
 import ./dance
 import ./game { Action }
 import ./player { Player, message }
@@ -117,8 +118,8 @@ test "n and p go to the next slab and back" {
   expect player.press("p").runs() == first.runs()
 }
 
-test "q asks first if there are unfinished trails" {
-  var player = Player.new(1)
+test "q asks first if something couldn't be saved" {
+  var player = Player.with_full_disk(1)
   before = player.press(" ")
   expect message(player.press("q")).starts_with("Quit?")
   expect player.press("n").runs() == before.runs() and not player.session.has_quit()
@@ -127,10 +128,11 @@ test "q asks first if there are unfinished trails" {
 }
 
 test "the guide is open at the first slab, and the key that closes it does nothing else" {
-  var player = Player { ..Player.new(1), app: App.new(1) }
+  var player = Player.start(FakeDisk.new(), 1)
   expect player.press("").text().contains("Long ago")
   expect player.press(" ").runs() == Player.new(1).press("").runs()
-  expect player.press("?").text().contains("Long ago") and not App.new(2).is_guide_open
+  expect player.press("?").text().contains("Long ago")
+    and not Player.start(FakeDisk.new(), 2).app.is_guide_open
 }
 
 test "any keys can be pressed, and the hints always fit their rows" (
@@ -216,22 +218,22 @@ test "each key for changing trails does what README.md says" {
 }
 
 test "q asks first in the guide too, and on a screen that's too small" {
-  var player = Player.new(1)
+  var player = Player.with_full_disk(1)
   expect message(player.press(" ?q")).starts_with("Quit?")
   player.session.resize((40, 10))
   expect player.press("").text().contains("Press y to quit.") and not player.session.has_quit()
   expect player.press("n").text().contains("Enlarge the window.")
 }
 
-test "q doesn't ask once the slab is explained" {
+test "q doesn't ask if all is saved, whether or not the slab is explained" {
   var player = Player.new(1)
-  _ = player.solve()
+  _ = if each(true, false) { player.solve() } else { player.press(" ") }
   _ = player.press("q")
   expect player.session.has_quit()
 }
 
 test "Shift-Tab and Ctrl-H close the guide, and answer the question on quitting" {
-  var player = Player.new(1)
+  var player = Player.with_full_disk(1)
   before = player.press(" ")
   _ = player.press(each("?", "q"))
   expect player.press(each("\x1b[Z", "\x08")).text() == before.text()
@@ -240,7 +242,7 @@ test "Shift-Tab and Ctrl-H close the guide, and answer the question on quitting"
 test "any key closes the guide or the question, and does nothing else" (key: tui.Key) {
   (opening, quitting) = each(("?", 'q'), ("q", 'y'))
   mods = each(tui.Mods.all)
-  var player = Player.new(1)
+  var player = Player.with_full_disk(1)
   _ = player.press(" ")
   before = player.app
   _ = player.press(opening)
@@ -255,7 +257,7 @@ test "any key closes the guide or the question, and does nothing else" (key: tui
 }
 
 test "Ctrl-C, Ctrl-L and Ctrl-Z are left to the terminal, in the guide and at the question" {
-  var player = Player.new(1)
+  var player = Player.with_full_disk(1)
   before = player.press(each(" ?", " q"))
   key = each("\x03", "\x0c", "\x1a")
   expect player.press(key).runs() == before.runs()
@@ -263,7 +265,7 @@ test "Ctrl-C, Ctrl-L and Ctrl-Z are left to the terminal, in the guide and at th
 }
 
 test "keys don't close the guide or link a print while the screen is too small to show them" {
-  var player = Player { ..Player.new(1), app: App.new(1) }
+  var player = Player.start(FakeDisk.new(), 1)
   player.session.resize((79, 24))
   _ = player.press("\r\r")
   player.session.resize((80, 24))
@@ -316,4 +318,24 @@ test "the dance offers c and u" {
   var player = Player.new(1)
   expect player.solve().text().lines()[23].trim()
     == "n next slab   r from the top   c start over   u back to the slab   q quit"
+}
+
+test "every page says what's not saved, and q tries again before it asks" {
+  var player = Player.with_full_disk(1)
+  _ = if each(true, false) { player.solve() } else { player.press(" ") }
+  _ = player.press(each("", "?", "n"))
+  player.session.resize(each((80, 24), (104, 33), (40, 10)))
+  expect player.press("").text().contains("not saved")
+  player.disk.free_bytes = 1_000_000
+  expect not player.press("q").text().contains("not saved") and player.session.has_quit()
+}
+
+test "a slab that was left explained dances, and u does nothing there" {
+  var player = Player.new(2)
+  _ = player.solve()
+  var later = Player.start(player.disk, 2)
+  expect message(later.press("")).starts_with("The slab is explained!")
+  dancing = later.watch(30)
+  expect dancing.text().lines()[23].trim() == "n next slab   r from the top   c start over   q quit"
+  expect later.press("u").runs() == dancing.runs()
 }

@@ -47,7 +47,9 @@ pub table caption(figure: Figure) -> Str {
   :curtain_call => "Not bad, after a hundred million years."
 }
 
-pub const quit_question = "Quit? Your unfinished trails won't be kept."
+pub const not_saved = "not saved"
+
+pub const quit_question = "Quit? What couldn't be saved will be lost."
 
 pub const not_explained = "Every print is in a trail, but the slab isn't explained yet. Is the order of arrival right? Press h for a hint."
 

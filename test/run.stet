@@ -23,6 +23,8 @@ fn play(slab: Int, turns: [(Str, Str)]) {
     rows: 24,
     columns: 80,
     input_permit: exec.any_input(),
+    // A script starts in an empty folder, so this begins with nothing kept.
+    settings: [exec.EnvVar { name: "XDG_STATE_HOME", value: "state" }],
   }
 
   :started(child) = exec.start("{program} {slab}", options) else panic("it didn't start")

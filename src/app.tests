@@ -1,0 +1,67 @@
+import system { FakeDisk, FakeEnv }
+
+with Env = FakeEnv { vars: Map.of_pairs([("XDG_STATE_HOME", "state")]) },
+  Fs, Disk, FileInfo, FileControl = FakeDisk.new()
+
+test "a slab is as it was left, when the player comes back to it" {
+  var app = App.new(1)
+  app.act(:link(:first))
+  left = app.game.tracing
+  app.turn_to(1)
+  expect app.game.number == 2 and app.game.tracing.linked_count() == 0
+  app.turn_to(-1)
+  expect app.game.tracing == left
+}
+
+test "there's no slab before the first or after the last" {
+  (number, offset) = each((1, -1), (Int.max_value(), 1))
+  var app = App.new(number)
+  app.turn_to(offset)
+  expect app.game.number == number
+}
+
+const some_actions: List<Action> = [
+  :move(:east),
+  :move(:south),
+  :move(:west),
+  :select_later(1),
+  :link(:last),
+  :link(:first),
+  :unlink_last,
+  :cut,
+  :take_trail,
+  :arrive_later(1),
+  :start_over,
+  :undo,
+  :hint,
+]
+
+test "after any action, a new sitting would find the trails and order as they are" (
+  choices: List<u8>,
+) {
+  var app = App.new(1)
+  for choice in choices {
+    app.act(some_actions[choice % some_actions.size])
+    match store.load(1) {
+      :intact(kept) => expect kept.trails == app.game.tracing.trails
+      :nothing => expect not app.game.can_undo()
+      :damaged | :unreadable => panic("it didn't come back")
+    }
+  }
+
+  expect App.new(1).game.tracing == app.game.tracing
+}
+
+test "what couldn't be saved is tried again at the next change, on whichever slab" {
+  var app = App.new(1)
+  Fs.free_bytes = 0
+  app.act(:link(:last))
+  first = app.game.tracing
+  app.turn_to(1)
+  expect not app.is_saved()
+
+  Fs.free_bytes = 1_000_000
+  app.act(:arrive_later(1))
+  expect app.is_saved()
+  expect App.new(1).game.tracing == first and App.new(2).game.tracing == app.game.tracing
+}
