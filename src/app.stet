@@ -2,7 +2,11 @@
 // still to be saved of them.
 import ./game { Action, Game }
 import ./quarry { SlabNumber }
+import ./record { Record }
+import ./slab { Slab }
 import ./store
+
+data Change { kept: Record, jumble: Slab }
 
 pub type App {
   pub game: Game,
@@ -10,7 +14,7 @@ pub type App {
   pub is_confirming_quit: Bool = false,
   visited: Map<SlabNumber, Frozen<Game>> = Map(),
   // Only a slab that has been changed is saved, since another window may be playing the others.
-  unsaved: Map<SlabNumber, Frozen<Game>> = Map(),
+  unsaved: Map<SlabNumber, Frozen<Change>> = Map(),
 }
 
 // Someone who asks for a later slab has played before.
@@ -23,7 +27,8 @@ pub fn App.act(edit self, action: Action) {
   before = @game.tracing.trails
   @game.act(action)
   if @game.tracing.trails != before {
-    @unsaved[@game.number] = Frozen.of(@game)
+    change = Change { kept: @game.to_record(Clock.now()), jumble: @game.tracing.slab }
+    @unsaved[@game.number] = Frozen.of(change)
     @save()
   }
 }
@@ -39,9 +44,9 @@ pub fn App.turn_to(edit self, offset: Int) {
 
 // Tries to save all that isn't saved yet. What fails is left for the next try.
 pub fn App.save(edit self) {
-  for changed in @unsaved.values() {
-    store.save(changed.to_record(), changed.tracing.slab) catch _ { continue }
-    _ = @unsaved.swap_remove(changed.number)
+  for change in @unsaved.values() {
+    store.save(change.kept, change.jumble) catch _ { continue }
+    _ = @unsaved.swap_remove(change.kept.number)
   }
 }
 

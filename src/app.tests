@@ -1,4 +1,5 @@
 import system { FakeDisk, FakeEnv }
+import tasks
 
 with Env = FakeEnv { vars: Map.of_pairs([("XDG_STATE_HOME", "state")]) },
   Fs, Disk, FileInfo, FileControl = FakeDisk.new()
@@ -64,4 +65,15 @@ test "what couldn't be saved is tried again at the next change, on whichever sla
   app.act(:arrive_later(1))
   expect app.is_saved()
   expect App.new(1).game.tracing == first and App.new(2).game.tracing == app.game.tracing
+}
+
+test "a save that's tried again doesn't undo what another window has done since" {
+  var first = App.new(1), second = App.new(1)
+  Fs.free_bytes = 0
+  first.act(:link(:last))
+  _ = tasks.sleep(1s)
+  Fs.free_bytes = 1_000_000
+  second.act(:arrive_later(1))
+  first.save()
+  expect first.is_saved() and App.new(1).game.tracing == second.game.tracing
 }

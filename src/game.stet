@@ -83,7 +83,7 @@ pub fn Game.new(number: SlabNumber, found: Found) -> Game {
   }
 }
 
-pub fn Game.to_record(self) -> Record {
+pub fn Game.to_record(self, changed_at: Moment) -> Record {
   claim result.number == @number and result.trails == @tracing.trails
   claim result.has_star == @has_star and result.fits(@tracing.slab)
 
@@ -92,6 +92,7 @@ pub fn Game.to_record(self) -> Record {
     print_count: @tracing.slab.prints.size,
     trails: @tracing.trails,
     has_star: @has_star,
+    changed_at,
   }
 }
 

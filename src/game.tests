@@ -381,7 +381,8 @@ test "a game comes back from its record, without its undo, hint, cursor or chose
   fresh = game
   for action in some_actions[5..7] + [:arrive_later(1), :move(:south), :hint] { game.act(action) }
   expect game.tracing.linked_count() == 1 and game.selected == 1
-  expect Game.new(2, :intact(game.to_record())) == Game { ..fresh, tracing: game.tracing }
+  expect Game.new(2, :intact(game.to_record(Moment.epoch())))
+    == Game { ..fresh, tracing: game.tracing }
 }
 
 test "a slab that can't be brought back opens fresh, and says why until the first action" {
@@ -389,7 +390,10 @@ test "a slab that can't be brought back opens fresh, and says why until the firs
   (found, reason): (Found, Loss) = each(
     (Found.damaged, Loss.damaged),
     (Found.unreadable, Loss.unreadable),
-    (Found.intact(Record { ..with_dasher_traced().to_record(), number: 2 }), Loss.damaged),
+    (
+      Found.intact(Record { ..with_dasher_traced().to_record(Moment.epoch()), number: 2 }),
+      Loss.damaged,
+    ),
   )
   var game = Game.new(2, found)
   expect fresh.loss is none and game == Game { ..fresh, loss: reason }

@@ -6,8 +6,14 @@ import ./rules
 import ./slab { Slab, Trail }
 import ./tracing { Tracing }
 
-// `print_count` is the whole slab's. It's here so that slabs can be listed without being dug.
-pub data Record { number: SlabNumber, print_count: Size, trails: List<Trail>, has_star: Bool }
+pub data Record {
+  number: SlabNumber,
+  // This is the whole slab's. It's here so that slabs can be listed without being dug.
+  print_count: Size,
+  trails: List<Trail>,
+  has_star: Bool,
+  changed_at: Moment,
+}
 
 pub Record is Bytes { is_saved = true }
 
@@ -33,6 +39,29 @@ pub fn Record.tracing_on(self, jumble: Slab) -> Tracing? {
 
   if @print_count != jumble.prints.size { return none }
   Tracing.of(jumble, @trails)
+}
+
+// Whether another window has saved a later change than ours, as it may have while ours couldn't be
+// saved. A time that's still to come is from a clock that was wrong, and mustn't hold up every
+// save.
+pub fn is_overtaken(ours: Moment, theirs: Moment, now: Moment) -> Bool { ours < theirs <= now }
+
+// Returns what to save when `theirs` is already there. The later change wins, whole.
+pub fn merged(ours: Record, theirs: Record, jumble: Slab, now: Moment) -> Record {
+  claim result.has_star == (ours.has_star or theirs.has_star)
+  claim result == Record {
+    ..if ours.changed_at < theirs.changed_at <= now and theirs.fits(jumble) {
+      theirs
+    } else {
+      ours
+    },
+    has_star: result.has_star,
+  }
+
+  theirs_wins =
+    is_overtaken(ours.changed_at, theirs.changed_at, now) and theirs.tracing_on(jumble) is not none
+  later = if theirs_wins { theirs } else { ours }
+  Record { ..later, has_star: ours.has_star or theirs.has_star }
 }
 
 // Adds a checksum, since a changed byte could otherwise read as some other print.

@@ -1,7 +1,13 @@
 import ./samples { crossroads, slab_of }
 
 fn sample() -> Record {
-  Record { number: 7, print_count: 15, trails: crossroads(), has_star: true }
+  Record {
+    number: 7,
+    print_count: 15,
+    trails: crossroads(),
+    has_star: true,
+    changed_at: Moment.epoch(),
+  }
 }
 
 test "a record reads back, but only as its own slab's" {

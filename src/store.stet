@@ -30,21 +30,36 @@ pub fn load(number: SlabNumber) -> Found {
   record.decode(saved else return :nothing, number)
 }
 
+// Another game's save is over well within this, unless that game has been stopped.
+const max_wait = 1s
+
+// Keeps other games from saving until the result is dropped. Reading needs no turn, since a file is
+// only ever replaced whole.
+fn take_turn() -> io.Lock {
+  home = folder()
+  if io.stat(home) is none { io.make_folders(home) }
+  io.lock("{home}/", max_wait)
+}
+
 type Unreadable {}
 
 // `jumble` is the slab that the record is of.
 pub fn save(ours: Record, jumble: Slab) {
+  _turn = take_turn()
   name = file_name(ours.number)
-  io.make_folders(folder())
+  var next = ours
   match load(ours.number) {
     :nothing => {}
-    :intact(theirs) => if theirs.tracing_on(jumble) is none { set_aside(name) }
+    :intact(theirs) => {
+      if theirs.tracing_on(jumble) is none { set_aside(name) }
+      next = record.merged(ours, theirs, jumble, Clock.now())
+    }
     :damaged => set_aside(name)
     // It may well be whole, and readable again later.
     :unreadable => fail Unreadable {}
   }
 
-  io.save("{folder()}/{name}", ours.encode())
+  io.save("{folder()}/{name}", next.encode())
 }
 
 // Gives a file the first name that's free of NAME.damaged-1, NAME.damaged-2 and so on.

@@ -1,4 +1,5 @@
 import system { FakeDisk, FakeEnv }
+import tasks
 import ./samples { crossroads, slab_of }
 
 with Env = FakeEnv { vars: Map.of_pairs([("XDG_STATE_HOME", "state")]) },
@@ -8,7 +9,7 @@ with Env = FakeEnv { vars: Map.of_pairs([("XDG_STATE_HOME", "state")]) },
 fn sample(number: SlabNumber, linked: Size) -> Record {
   var trails = crossroads()
   trails[0].prints.truncate(linked)
-  Record { number, print_count: 15, trails, has_star: false }
+  Record { number, print_count: 15, trails, has_star: false, changed_at: Moment.epoch() }
 }
 
 fn keep(kept: Record) { save(kept, slab_of(crossroads())) }
@@ -84,4 +85,46 @@ test "a power cut at any point in a save leaves the old record or the new" {
   expect load(1) == :intact(sample(1, 2)) or (not was_saved and load(1) == :intact(sample(1, 1)))
   keep(sample(1, 3))
   expect load(1) == :intact(sample(1, 3))
+}
+
+test "the later change wins, whichever is saved first, and a star from either stays" {
+  earlier = Record { ..sample(1, 1), has_star: each(true, false), changed_at: Clock.now() - 2s }
+  later = Record { ..sample(1, 2), has_star: each(true, false), changed_at: Clock.now() - 1s }
+  for kept in each([earlier, later], [later, earlier]) { keep(kept) }
+  expect load(1) == :intact(Record { ..later, has_star: earlier.has_star or later.has_star })
+}
+
+test "a record from the same moment, or from the future, doesn't hold up a save" {
+  keep(Record { ..sample(1, 1), changed_at: Clock.now() + each(0s, 1h, 900_000h) })
+  ours = Record { ..sample(1, 2), changed_at: Clock.now() }
+  keep(ours)
+  expect load(1) == :intact(ours)
+}
+
+test "a record that doesn't fit never wins, but its star stays" {
+  keep(Record { ..sample(1, 1), trails: [], has_star: true, changed_at: Clock.now() })
+  keep(sample(1, 2))
+  expect load(1) == :intact(Record { ..sample(1, 2), has_star: true })
+}
+
+test "a save gives up if another game keeps its turn" {
+  _turn = take_turn()
+  expect keep(sample(1, 1)) fails io.Error { reason: :busy, .. }
+}
+
+test "games that save over a damaged file at the same time lose no star, and no damaged byte" {
+  Fs.files[first_file] = copy "torn".bytes
+  var was_saved = List<Bool>()
+  simulate(() => {
+    was_saved = tasks.map_index(3, window => {
+      keep(Record { ..sample(1, window), has_star: window == 0 }) catch _ { return false }
+      true
+    })
+  })
+
+  keep(sample(1, 4))
+  :intact(kept) = load(1) else panic("it was just saved")
+  expect kept.trails == sample(1, 4).trails and (kept.has_star or not was_saved[0])
+  expect Fs.files.get("{first_file}.damaged-1") == "torn".bytes
+  expect not Fs.files.has("{first_file}.damaged-2")
 }
