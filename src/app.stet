@@ -2,7 +2,7 @@
 // still to be saved of them.
 import ./game { Action, Game }
 import ./quarry { SlabNumber }
-import ./record { Record }
+import ./record { Bookmark, Record }
 import ./slab { Slab }
 import ./store
 
@@ -15,6 +15,7 @@ pub type App {
   visited: Map<SlabNumber, Frozen<Game>> = Map(),
   // Only a slab that has been changed is saved, since another window may be playing the others.
   unsaved: Map<SlabNumber, Frozen<Change>> = Map(),
+  unsaved_bookmark: Bookmark? = none,
 }
 
 // Someone who asks for a later slab has played before.
@@ -40,6 +41,13 @@ pub fn App.turn_to(edit self, offset: Int) {
   next: Game = if @visited.swap_remove(number) is some(kept) { kept } else { load(number) }
   left = replace(edit @game, next)
   @visited[left.number] = Frozen.of(left)
+  @mark_opened()
+}
+
+// Makes this slab the one that the next sitting opens.
+pub fn App.mark_opened(edit self) {
+  @unsaved_bookmark = Bookmark { number: @game.number, opened_at: Clock.now() }
+  @save()
 }
 
 // Tries to save all that isn't saved yet. What fails is left for the next try.
@@ -48,6 +56,10 @@ pub fn App.save(edit self) {
     store.save(change.kept, change.jumble) catch _ { continue }
     _ = @unsaved.swap_remove(change.kept.number)
   }
+
+  bookmark = @unsaved_bookmark else return
+  store.save_bookmark(bookmark) catch _ { return }
+  @unsaved_bookmark = none
 }
 
-pub fn App.is_saved(self) -> Bool { @unsaved.is_empty() }
+pub fn App.is_saved(self) -> Bool { @unsaved.is_empty() and @unsaved_bookmark is none }

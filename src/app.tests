@@ -77,3 +77,19 @@ test "a save that's tried again doesn't undo what another window has done since"
   first.save()
   expect first.is_saved() and App.new(1).game.tracing == second.game.tracing
 }
+
+test "a slab that's only looked at gets no file, but its opening has to be saved" {
+  var app = App.new(1)
+  Fs.free_bytes = 0
+  app.turn_to(1)
+  expect not app.is_saved()
+
+  Fs.free_bytes = 1_000_000
+  for action in [Action.move(:south), :select_later(1), :hint, :start_over, :undo] {
+    app.act(action)
+  }
+
+  app.save()
+  expect app.is_saved() and store.last_opened() == 2
+  expect Fs.files.keys() == ["state/footprints/last-opened"]
+}

@@ -8,11 +8,12 @@ import terminal
 import extra/term_ui as ui
 import ./app { App }
 import ./quarry { SlabNumber }
+import ./store
 import ./view
 
 // Divide fossil footprints among the animals that made them, and then watch them dance.
 data Options {
-  slab: SlabNumber = 1,  // the slab to begin with
+  slab: SlabNumber?,  // the slab to begin with, if not the one that was opened last
 }
 
 Options is cli.Cli { slab as "SLAB" }
@@ -29,6 +30,8 @@ fn screen_options() -> ui.Options {
 // Takes over the terminal, runs the view until it ends, and then puts the terminal back.
 fn run_on_screen(edit app: App) -> ui.Ending {
   (ending, received) = terminal.full_screen(time_to_stop, screen => with ScreenIo = screen.io() {
+    // This waits until now, since a game that gets no terminal has opened nothing.
+    app.mark_opened()
     reason = ui.run(
       edit app,
       screen_options(),
@@ -47,7 +50,7 @@ fn run_on_screen(edit app: App) -> ui.Ending {
 
 fn main() -> u8 {
   options = cli.read<Options>("footprints") catch e { return cli.report(e) }
-  var app = App.new(options.slab)
+  var app = App.new(options.slab else store.last_opened() else 1)
   ending = run_on_screen(edit app) catch e {
     return io.report(1, "footprints: can't use the terminal: {e}")
   }

@@ -37,6 +37,7 @@ test "the terminal is put back after SIGTERM" {
 test "it says so if there's no terminal" {
   Terminal.attached = false
   expect main() == 1 and Log.lines.any(line => line.contains("can't use the terminal"))
+  expect Fs.files.is_empty()
 }
 
 test "it begins at the slab that's named, and says how to come back if it couldn't save" {
@@ -70,6 +71,19 @@ test "a save that failed is tried again, however the game is ended" {
   )
   expect Stdout.out.contains("not saved") and not Stdout.out.contains("To come back")
   expect App.new(2).game.tracing.linked_count() == 1
+}
+
+test "with no number, it begins at the slab that was opened last" {
+  run_as_written()
+  (keys, last) = each(("q", 12), ("nq", 13), ("npp\x03", 11))
+  Env.arguments = ["12"]
+  Stdin.after(1s, keys)
+  _ = main()
+
+  Stdout.out.clear()
+  Env.arguments = []
+  Stdin.after(1s, "q")
+  expect main() == 0 and Stdout.out.contains("No. {last}")
 }
 
 test "a slab's number has to be 1 or more" {

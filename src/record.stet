@@ -1,4 +1,4 @@
-// What's kept of a slab between sittings, and how that's written as bytes.
+// What's kept between sittings, and how that's written as bytes.
 import bytes { Bytes }
 import crc
 import ./quarry { SlabNumber }
@@ -63,6 +63,15 @@ pub fn merged(ours: Record, theirs: Record, jumble: Slab, now: Moment) -> Record
   later = if theirs_wins { theirs } else { ours }
   Record { ..later, has_star: ours.has_star or theirs.has_star }
 }
+
+// The slab that was opened last.
+pub data Bookmark { number: SlabNumber, opened_at: Moment }
+
+pub Bookmark is Bytes { is_saved = true }
+
+pub fn Bookmark.encode(self) -> List<u8> { sealed(bytes.encode(self)) }
+
+pub fn Bookmark.decode(saved: [u8]) -> Bookmark? { bytes.try_decode<Bookmark>(try unsealed(saved)) }
 
 // Adds a checksum, since a changed byte could otherwise read as some other print.
 fn sealed(payload: [u8]) -> List<u8> { concat([payload, crc.crc32(0, payload).le_bytes()]) }

@@ -3,7 +3,7 @@
 import io
 import settings
 import ./quarry { SlabNumber }
-import ./record { Found, Record }
+import ./record { Bookmark, Found, Record }
 import ./slab { Slab }
 
 type NoFolder {}
@@ -60,6 +60,28 @@ pub fn save(ours: Record, jumble: Slab) {
   }
 
   io.save("{folder()}/{name}", next.encode())
+}
+
+const bookmark_name = "last-opened"
+
+// Returns none if that isn't known. All that's lost then is a shortcut, so the reason isn't given.
+pub fn last_opened() -> SlabNumber? {
+  saved = contents(bookmark_name) catch _ { return none }
+  Bookmark.decode(try saved)?.number
+}
+
+pub fn save_bookmark(ours: Bookmark) {
+  _turn = take_turn()
+  if contents(bookmark_name) is some(saved) {
+    match Bookmark.decode(saved) {
+      some(theirs) => if record.is_overtaken(ours.opened_at, theirs.opened_at, Clock.now()) {
+        return
+      }
+      none => set_aside(bookmark_name)
+    }
+  }
+
+  io.save("{folder()}/{bookmark_name}", ours.encode())
 }
 
 // Gives a file the first name that's free of NAME.damaged-1, NAME.damaged-2 and so on.

@@ -128,3 +128,19 @@ test "games that save over a damaged file at the same time lose no star, and no 
   expect Fs.files.get("{first_file}.damaged-1") == "torn".bytes
   expect not Fs.files.has("{first_file}.damaged-2")
 }
+
+test "the slab that was opened last is known, whichever bookmark is saved first" {
+  expect last_opened() is none
+  earlier = Bookmark { number: 5, opened_at: Clock.now() - 2s }
+  later = Bookmark { number: 12, opened_at: Clock.now() - 1s }
+  for bookmark in each([earlier, later], [later, earlier]) { save_bookmark(bookmark) }
+  expect last_opened() == 12
+}
+
+test "a damaged bookmark names no slab, and is set aside" {
+  torn = copy Bookmark { number: 12, opened_at: Clock.now() }.encode()[..each(0, 9)]
+  Fs.files["state/footprints/last-opened"] = torn
+  expect last_opened() is none
+  save_bookmark(Bookmark { number: 3, opened_at: Clock.now() })
+  expect last_opened() == 3 and Fs.files.get("state/footprints/last-opened.damaged-1") == torn
+}
