@@ -18,8 +18,13 @@ pub type App {
   unsaved_bookmark: Bookmark? = none,
 }
 
-// Someone who asks for a later slab has played before.
-pub fn App.new(number: SlabNumber) -> App { App { game: load(number), is_guide_open: number == 1 } }
+// The guide opens only for someone who shows no sign of having played before.
+pub fn App.new(number: SlabNumber) -> App {
+  first = load(number)
+  is_guide_open =
+    number == 1 and first.loss is none and not store.load_all().any(kept => kept.has_progress())
+  App { game: first, is_guide_open }
+}
 
 fn load(number: SlabNumber) -> Game { Game.new(number, store.load(number)) }
 

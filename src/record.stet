@@ -29,6 +29,10 @@ pub fn decode(saved: [u8], number: SlabNumber) -> Found {
   if kept.number == number { :intact(kept) } else { :damaged }
 }
 
+pub fn Record.has_progress(self) -> Bool {
+  @has_star or @trails.any(trail => not trail.prints.is_empty())
+}
+
 pub spec fn Record.fits(self, jumble: Slab) -> Bool {
   @print_count == jumble.prints.size and rules.is_account_of(@trails, jumble)
 }

@@ -14,7 +14,14 @@ fn folder() -> Path {
     else fail NoFolder {}
 }
 
-fn file_name(number: SlabNumber) -> Text { "slab-{number}" }
+const slab_prefix = "slab-"
+
+fn file_name(number: SlabNumber) -> Text { "{slab_prefix}{number}" }
+
+fn number_in(name: Str) -> SlabNumber? {
+  digits = try name.strip_prefix(slab_prefix)
+  SlabNumber.of(try digits.to_int())
+}
 
 // Returns none if there's no such file. A pipe or a folder in its place reads as a damaged file.
 fn contents(name: Str) -> List<u8>? {
@@ -28,6 +35,12 @@ fn contents(name: Str) -> List<u8>? {
 pub fn load(number: SlabNumber) -> Found {
   saved = contents(file_name(number)) catch _ { return :unreadable }
   record.decode(saved else return :nothing, number)
+}
+
+// Returns the records that can be read. A slab that's left out says what's wrong when it's opened.
+pub fn load_all() -> List<Record> {
+  names = io.list_names(folder()) catch _ { return [] }
+  names.filter_map(name => if load(try number_in(name)) is :intact(kept) { kept } else { none })
 }
 
 // Another game's save is over well within this, unless that game has been stopped.

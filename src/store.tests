@@ -144,3 +144,13 @@ test "a damaged bookmark names no slab, and is set aside" {
   save_bookmark(Bookmark { number: 3, opened_at: Clock.now() })
   expect last_opened() == 3 and Fs.files.get("state/footprints/last-opened.damaged-1") == torn
 }
+
+test "all the whole records are loaded, whatever else is in the folder" {
+  expect load_all().is_empty()
+  for number in [1, 2, Int.max_value()] { keep(sample(number, 2)) }
+  for name in ["slab-2", "slab-0", "slab-", "slab-3.damaged-1", "notes"] {
+    Fs.files["state/footprints/{name}"] = sample(3, 1).encode()
+  }
+
+  expect load_all() == [sample(1, 2), sample(Int.max_value(), 2)]
+}
