@@ -3,6 +3,7 @@
 import ./game { Action, Game }
 import ./quarry { SlabNumber }
 import ./record { Bookmark, Record }
+import ./shelf { Shelf }
 import ./slab { Slab }
 import ./store
 
@@ -11,6 +12,8 @@ data Change { kept: Record, jumble: Slab }
 pub type App {
   pub game: Game,
   pub is_guide_open: Bool = false,
+  // This is none while the shelf is closed.
+  pub shelf: Shelf? = none,
   pub is_confirming_quit: Bool = false,
   visited: Map<SlabNumber, Frozen<Game>> = Map(),
   // Only a slab that has been changed is saved, since another window may be playing the others.
@@ -39,14 +42,29 @@ pub fn App.act(edit self, action: Action) {
   }
 }
 
-// Goes this many slabs on, if there's such a slab. The one that's left is kept as it is.
+// Goes this many slabs on, if there's such a slab.
 pub fn App.turn_to(edit self, offset: Int) {
   sum = @game.number.checked_add(offset) else return
-  number = SlabNumber.of(sum) else return
-  next: Game = if @visited.swap_remove(number) is some(kept) { kept } else { load(number) }
-  left = replace(edit @game, next)
-  @visited[left.number] = Frozen.of(left)
+  @open(SlabNumber.of(sum) else return)
+}
+
+// The slab that's left is kept as it is.
+pub fn App.open(edit self, number: SlabNumber) {
+  if number != @game.number {
+    next: Game = if @visited.swap_remove(number) is some(kept) { kept } else { load(number) }
+    left = replace(edit @game, next)
+    @visited[left.number] = Frozen.of(left)
+  }
+
+  @shelf = none
   @mark_opened()
+}
+
+// A slab that has been opened in this sitting is listed as it stands here, saved or not.
+pub fn App.show_shelf(edit self) {
+  now = Clock.now()
+  others = store.load_all() + @visited.map((_, kept) => kept.to_record(now))
+  @shelf = Shelf.new(others, @game.to_record(now))
 }
 
 // Makes this slab the one that the next sitting opens.

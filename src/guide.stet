@@ -22,7 +22,7 @@ const page = [
   "*Backspace*     unlink its last print     *h*    hint",
   "*x*             cut a trail here          *n p*  next slab, previous slab",
   "*u*             undo                      *q*    quit",
-  "*c*             start the slab over",
+  "*c*             start the slab over       *l*    the shelf, a list of your slabs",
   "",
   "To begin, look near an edge for a print that points inward.",
 ]

@@ -155,6 +155,14 @@ pub fn Screen.cards(self) -> List<Card> {
   found
 }
 
+// Returns the shelf's heading and then its rows, with one space between words.
+pub fn shelf_lines(frame: Frame) -> List<Text> {
+  frame.text()
+    .lines()
+    .map(line => line.words().list().join(" "))
+    .filter(line => line.starts_with("The shelf") or line.trim_prefix("▶ ").starts_with("Slab "))
+}
+
 fn read_card(heading: Str, gait: Str, below: Str) -> Card {
   [number, title, left, right, counts] =
     heading.trim_prefix("▶").trim_suffix("✓").words().list() else panic("{heading} isn't a card")

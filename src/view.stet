@@ -9,6 +9,8 @@ import ./guide
 import ./layout { Layout }
 import ./palette
 import ./rules
+import ./shelf { Shelf }
+import ./shelf_page
 import ./stage
 import ./wording
 
@@ -35,11 +37,17 @@ fn respond(edit app: App, has_room: Bool) {
     return
   }
 
+  if app.shelf is not none {
+    read_shelf_keys(edit app)
+    return
+  }
+
   if app.game.tracing.is_explained() { run_dance(edit app) } else { read_keys(edit app) }
 
   if is_typed('c') { app.act(:start_over) }
   if is_typed('n') { app.turn_to(1) }
   if is_typed('p') { app.turn_to(-1) }
+  if is_typed('l') { app.show_shelf() }
   if is_typed('?') { app.is_guide_open = true }
 }
 
@@ -70,6 +78,19 @@ fn run_dance(edit app: App) {
   if ui.every("dance", stage.tick) { app.game.dance_ticks += 1 }
   if is_typed('r') { app.game.dance_ticks = 0 }
   if app.game.can_undo() and is_typed('u') { app.act(:undo) }
+}
+
+fn read_shelf_keys(edit app: App) {
+  edit listed = app.shelf else return
+  if ui.is_pressed(:up) or is_typed('w') { listed.choose(-1) }
+  if ui.is_pressed(:down) or is_typed('s') { listed.choose(1) }
+  for digit in "0123456789".chars {
+    if is_typed(digit) { listed.add_digit(digit) }
+  }
+
+  if is_backspace_pressed() { listed.erase_digit() }
+  if ui.is_pressed(:enter) and listed.submit() is some(number) { app.open(number) }
+  if ui.is_pressed(:escape) or is_typed('l') { app.shelf = none }
 }
 
 fn is_typed(key: Char) -> Bool { ui.is_pressed(:char(key)) }
@@ -119,6 +140,8 @@ fn draw(edit frame: Frame, app: App) {
   if app.is_guide_open {
     guide.draw(edit frame, at)
     draw_keys(edit frame, at, [("any key", "to the slab"), ("?", "shows this page again")])
+  } else if app.shelf is some(listed) {
+    draw_shelf(edit frame, at, listed)
   } else if game.tracing.is_explained() {
     draw_dance(edit frame, at, game)
   } else {
@@ -135,6 +158,17 @@ fn draw(edit frame: Frame, app: App) {
 // Blanks the screen from this row down.
 fn clear(edit frame: Frame, top: Int) {
   for row in top..frame.rows { frame.put(0, row, " ".repeat(frame.columns), palette.plain) }
+}
+
+fn draw_shelf(edit frame: Frame, at: Layout, listed: Shelf) {
+  shelf_page.draw(edit frame, at, listed)
+  if listed.is_refused {
+    draw_message(edit frame, at, wording.no_such_slab, palette.warning)
+  } else {
+    draw_message(edit frame, at, wording.typed_number(listed.typed), palette.plain)
+  }
+
+  draw_keys(edit frame, at, [("↑ ↓", "choose"), ("Enter", "open"), ("Esc", "back"), ("q", "quit")])
 }
 
 fn draw_dance(edit frame: Frame, at: Layout, game: Game) {

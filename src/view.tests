@@ -275,7 +275,7 @@ test "keys don't close the guide or link a print while the screen is too small t
 
 test "on a screen that's too small, no key but q changes anything" {
   var player = Player.new(1)
-  _ = if each(true, false) { player.solve() } else { player.press(each(" ", " ?", "n p")) }
+  _ = if each(true, false) { player.solve() } else { player.press(each(" ", " ?", "n p", " l7")) }
   _ = player.watch(1)
   before = player.app
   player.session.resize(each((79, 24), (80, 23)))
@@ -289,7 +289,7 @@ test "on a screen that's too small, no key but q changes anything" {
 
   // The keys work again as soon as there's room.
   player.session.resize((80, 24))
-  _ = player.press("n")
+  _ = player.press(if before.shelf is none { "n" } else { "l" })
   expect player.app != before
 }
 
@@ -323,7 +323,7 @@ test "the dance offers c and u" {
 test "every page says what's not saved, and q tries again before it asks" {
   var player = Player.with_full_disk(1)
   _ = if each(true, false) { player.solve() } else { player.press(" ") }
-  _ = player.press(each("", "?", "n"))
+  _ = player.press(each("", "?", "n", "l"))
   player.session.resize(each((80, 24), (104, 33), (40, 10)))
   expect player.press("").text().contains("not saved")
   player.disk.free_bytes = 1_000_000

@@ -47,6 +47,16 @@ pub table caption(figure: Figure) -> Str {
   :curtain_call => "Not bad, after a hundred million years."
 }
 
+pub const no_such_slab = "No slab has that number. They go from 1 to {Int.max_value()}."
+
+// More digits than this wouldn't fit the row, so only the latest are shown.
+const shown_digits = 60
+
+pub fn typed_number(digits: Str) -> Text {
+  if digits.is_empty() { return "To open any other slab, type its number." }
+  "Open slab: {if digits.size > shown_digits { "…" } else { "" }}{digits.last_bytes(shown_digits)}"
+}
+
 pub const not_saved = "not saved"
 
 pub const quit_question = "Quit? What couldn't be saved will be lost."

@@ -1,0 +1,71 @@
+import ./player { Player, message }
+import ./screen { shelf_lines }
+
+test "the shelf lists what this sitting has done, whether or not it could be saved" {
+  var player = if each(true, false) { Player.new(1) } else { Player.with_full_disk(1) }
+  _ = player.solve()
+  expect shelf_lines(player.press("n n]nl")) == [
+    "The shelf: 1 star",
+    "Slab 1 30/30 ★",
+    "Slab 2 1/37",
+    "▶ Slab 4 0/{player.app.game.tracing.slab.prints.size}",
+  ]
+}
+
+test "the list scrolls, so that the chosen row is always shown among its neighbors" {
+  var player = Player.new(1)
+  _ = player.press("{" n".repeat(39)}l")
+  (size, height) = each(((80, 24), 16), ((104, 33), 25))
+  player.session.resize(size)
+  (up, down) = each(("w", "s"), ("\x1b[A", "\x1b[B"))
+  var chosen = 40
+  for key in List.filled(39, up) + List.filled(39, down) {
+    chosen += if key == up { -1 } else { 1 }
+    rows = copy shelf_lines(player.press(key))[1..]
+    at = rows.find_where(row => row.starts_with("▶")) else panic("no row is chosen")
+    expect rows.size == height
+    for index, row in rows {
+      expect row.trim_prefix("▶ ").starts_with("Slab {chosen + index - at} ")
+    }
+  }
+}
+
+test "Esc or l goes back with nothing changed, and any hint still showing" {
+  var player = Player.new(2)
+  _ = if each(true, false) { player.solve() } else { player.press("n p h") }
+  shown = player.press("")
+  (before, files) = (player.app, player.disk.files)
+  _ = player.press("ls12 cuxnph[?")
+  expect player.press(each("\x1b", "l")).runs() == shown.runs()
+  expect player.app == before and player.disk.files == files
+}
+
+test "Enter on the open slab goes back to it, with its undo" {
+  var player = Player.new(2)
+  before = player.press(" ")
+  expect player.press(each("l\r", "l2\r")).runs() == before.runs() and player.app.game.can_undo()
+}
+
+test "the digits are shown as they're typed and erased, however many there are" {
+  var player = Player.new(1)
+  expect message(player.press("l1234567890{each("\x7f", "\x08")}")) == "Open slab: 123456789"
+  expect message(player.press("{"1".repeat(200)}2")) == "Open slab: …{"1".repeat(59)}2"
+  expect message(player.press("\r")).starts_with("No slab has that number.")
+  expect player.press("7\r").text().contains("No. 7") and player.app.shelf is none
+}
+
+test "q quits from the shelf, and staying comes back to it" {
+  var player = Player.with_full_disk(1)
+  before = player.press(" l")
+  expect message(player.press("q")).starts_with("Quit?")
+  expect player.press("\r").runs() == before.runs()
+  player.disk.free_bytes = 1_000_000
+  _ = player.press("q")
+  expect player.session.has_quit()
+}
+
+test "the guide names c and l" {
+  var player = Player.new(1)
+  line = player.press("?").text().lines().first_where(it => it.starts_with(" c ")) else ""
+  expect line.contains("start the slab over") and line.contains(" l    the shelf")
+}
