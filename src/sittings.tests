@@ -1,0 +1,239 @@
+// Runs the real main, one or several at a time, on terminals that share a simulated disk.
+import extra/tui { Frame }
+import server/scenarios { HostProcess, main_host, read_file_bytes, start_command, wait, write_file }
+import ./cursor { Cursor }
+import ./main as program
+import ./player { message }
+import ./quarry { SlabNumber }
+import ./screen { Screen, shelf_lines }
+import ./slab { Species, Spot }
+
+fn on_new_machine(scene: fn()) {
+  scenarios.run(program.main, autostart: false, settings: ["XDG_STATE_HOME=state"], scene)
+}
+
+fn start(arguments: Str) -> HostProcess { start_command(arguments, has_terminal: true) }
+
+// Returns what the terminal shows soon after these keys. Each link waits for its save, which
+// takes the fake disk some thirty calls of 2 ms.
+fn press(game: HostProcess, keys: Str) -> Frame {
+  game.type_text(keys)
+  wait(300ms + 100ms * keys.count(" "))
+  var pane = tui.Pane.new(80, 24, 0)
+  _ = pane.push(game.terminal_output().bytes)
+  pane.frame(0)
+}
+
+fn shows(game: HostProcess, keys: Str, text: Str) -> Bool {
+  press(game, keys).text().contains(text)
+}
+
+// There's no question, and no parting line.
+fn quit(game: HostProcess) {
+  game.type_text("q")
+  expect game.wait_for_exit(1s) == 0 and not game.terminal_output().contains("To come back")
+}
+
+// Returns the keys that link the top print at each spot, with (1, 1) at the top left.
+fn links(number: SlabNumber, spots: [(Int, Int)]) -> Text {
+  jumble = quarry.dig(number)
+  var keys = ""
+  for (column, row) in spots {
+    keys.add("a".repeat(11) + "w".repeat(18) + "d".repeat(column - 1))
+    var at = Cursor { spot: Spot { column: column - 1, row: 0 } }
+    while at.spot.row < row - 1 {
+      at = at.moved(jumble, :south)
+      keys.add("s")
+    }
+
+    keys.add(" ")
+  }
+
+  keys
+}
+
+// Closes the guide first.
+const explain_first_slab = [
+  " \t\t[[ssssssss w dd w dd w dd w dd w dds ww ",
+  "\t\t[s ww aaas s a sss d s ddd w ",
+  "\taawwwwww ss a aass aw aa w aaww ",
+].join("")
+
+fn cards(frame: Frame) -> List<Text> {
+  Screen(frame)
+    .cards()
+    .map(card => "{card.animal.species.title} {card.linked}/{card.animal.print_count}")
+}
+
+fn choose(game: HostProcess, species: Species) {
+  while not Screen(press(game, "\t"))
+    .cards()
+    .any(card => card.is_selected and card.animal.species == species) {}
+}
+
+fn begin_tallneck() {
+  game = start("")
+  expect shows(game, "", "Long ago")
+  _ = press(game, " \t\t{links(1, [(2, 9), (2, 8), (4, 8)])}[")
+  quit(game)
+}
+
+test "trails and their order come back, without the guide or the undo" with scenarios {
+  on_new_machine(() => {
+    begin_tallneck()
+    game = start("")
+    expect cards(press(game, "")) == ["Dasher 0/8", "Tallneck 3/12", "Hornface 0/10"]
+    expect message(press(game, "u")) == "There's nothing to undo."
+    for at, spot in [(2, 9), (2, 8), (4, 8)] {
+      expect shows(game, links(1, [spot]).trim_end(), "It's print {at + 1} of Tallneck's trail.")
+    }
+  })
+}
+
+test "a wrong link comes back after a kill, and its hint doesn't" with scenarios {
+  on_new_machine(() => {
+    killed = start("5")
+    choose(killed, :mudpup)
+    spots = [(11, 3), (9, 3), (9, 4), (7, 6), (5, 6), (5, 7), (3, 9)]
+    hint = message(press(killed, "{links(5, spots)}h"))
+    wait(700ms)
+    killed.signal(:kill)
+
+    game = start("")
+    shown = press(game, "")
+    expect shown.text().contains("No. 5") and cards(shown).has("Mudpup 7/7")
+    expect not shown.text().contains("✓") and message(shown).starts_with("A ")
+    expect message(press(game, "h")) == hint and hint.starts_with("Stride: ")
+
+    // The cursor is at (3, 9), since going there changes nothing.
+    expect press(game, "").runs() == press(game, links(5, [(3, 9)]).trim_end()).runs()
+  })
+}
+
+test "an explained slab dances again, and keeps its star when it's started over" with scenarios {
+  on_new_machine(() => {
+    first = start("")
+    expect shows(first, explain_first_slab, "The slab is explained!")
+    quit(first)
+
+    game = start("")
+    dancing = press(game, "").text()
+    expect dancing.contains("The slab is explained!") and dancing.contains("c start over")
+    expect not dancing.contains("u back")
+    expect cards(press(game, "c")) == ["Dasher 0/8", "Hornface 0/10", "Tallneck 0/12"]
+    expect shelf_lines(press(game, "l")) == ["The shelf: 1 star", "▶ Slab 1 0/30 ★"]
+    expect shows(game, "\x1b", "Dasher") and shows(game, "u", "The slab is explained!")
+  })
+}
+
+test "the shelf opens a row or a number" with scenarios {
+  on_new_machine(() => {
+    game = start("2")
+    choose(game, :dasher)
+    _ = press(game, "{links(2, [(1, 9), (3, 7)])}nnn")
+    expect shelf_lines(press(game, "l")) == ["The shelf: 0 stars", "Slab 2 2/37", "▶ Slab 5 0/49"]
+    expect shows(game, "\x1b[A\r", "No. 2\n")
+    expect shows(game, "u{links(2, [(1, 9)]).trim_end()}", "It's print 1 of Dasher's trail.")
+    expect not shows(game, links(2, [(3, 7)]).trim_end(), "It's print")
+    expect shows(game, "l24\r", "No. 24")
+    expect shows(game, "l0\r", "No slab has that number.")
+    expect not shows(game, "9223372036854775808", "No slab has that number.")
+    expect shows(game, "\r", "No slab has that number.") and shows(game, "", "No. 24")
+  })
+}
+
+test "no window loses what another did, and one that only looks changes nothing" with scenarios {
+  on_new_machine(() => {
+    (first, second, third) = (start("2"), start("5"), start("2"))
+    wait(1s)
+    for game in [first, second] { game.type_text(" ") }
+    for game in [first, second] { quit(game) }
+    _ = press(third, "sd")
+    quit(third)
+    expect shelf_lines(press(start("2"), "l"))
+      == ["The shelf: 0 stars", "▶ Slab 2 1/37", "Slab 5 1/49"]
+  })
+}
+
+test "on one slab the last change wins, and the other window's star stays" with scenarios {
+  on_new_machine(() => {
+    (first, second) = (start("1"), start("1"))
+    wait(1s)
+    expect shows(first, explain_first_slab, "The slab is explained!")
+    wait(2s)
+    _ = press(second, " {links(1, [(10, 1)])}")
+    quit(second)
+    quit(first)
+
+    game = start("")
+    expect cards(press(game, "")) == ["Dasher 1/8", "Hornface 0/10", "Tallneck 0/12"]
+    expect shows(game, links(1, [(10, 1)]).trim_end(), "It's print 1 of Dasher's trail.")
+    expect shelf_lines(press(game, "l")) == ["The shelf: 1 star", "▶ Slab 1 1/30 ★"]
+  })
+}
+
+fn kept_files() -> Map<Text, List<u8>> {
+  var files = Map<Text, List<u8>>()
+  main_host().edit_disk(disk => { files = disk.files })
+  files.retain((path, _) => path.starts_with("state/footprints/"))
+  files
+}
+
+test "files that are cut in half are reported, and set aside" with scenarios {
+  on_new_machine(() => {
+    begin_tallneck()
+    for path, whole in kept_files() { write_file(path, whole[..whole.size / 2]) }
+    halves = kept_files().values()
+
+    fresh = start("")
+    expect cards(press(fresh, "")) == ["Dasher 0/8", "Hornface 0/10", "Tallneck 0/12"]
+    expect shows(fresh, "", "What was kept for this slab is damaged")
+    _ = press(fresh, links(1, [(10, 1)]))
+    quit(fresh)
+
+    game = start("")
+    expect not shows(game, "", "damaged")
+    expect shows(game, links(1, [(10, 1)]).trim_end(), "It's print 1 of Dasher's trail.")
+    expect halves.size == 2 and halves.all(half => kept_files().values().has(half))
+  })
+}
+
+test "play goes on while nothing can be saved, and all is saved once it can be" with scenarios {
+  on_new_machine(() => {
+    write_file("state", "a plain file")
+    game = start("2")
+    expect not shows(game, "", "What was kept")
+    choose(game, :dasher)
+    expect shows(game, links(2, [(1, 9)]), "not saved") and shows(game, "q", "Quit?")
+    expect shows(game, "n", "not saved")
+    main_host().edit_disk(disk => {
+      _ = disk.files.swap_remove("state")
+      disk.folders["state"] = true
+    })
+
+    expect not shows(game, links(2, [(3, 7)]), "not saved")
+    quit(game)
+    expect cards(press(start(""), "")).any(card => card.starts_with("Dasher 2/"))
+  })
+}
+
+test "a kill, a power cut or a failing disk during a save damages nothing" with scenarios {
+  on_new_machine(() => {
+    begin_tallneck()
+    game = start("")
+    keys = links(1, [(10, 1)])
+    _ = press(game, keys.trim_end())
+    simulate(() => {
+      game.type_text(" ")
+      wait(1s)
+    })
+
+    // A link that's shown with no warning has to have been saved.
+    was_saved = shows(game, "", "1/8") and not shows(game, "", "not saved")
+    game.signal(:kill)
+    shown = press(start("1"), "")
+    expect not shown.text().contains("What was kept")
+    expect cards(shown)[1..] == ["Tallneck 3/12", "Hornface 0/10"]
+    expect cards(shown)[0] == "Dasher 1/8" or (cards(shown)[0] == "Dasher 0/8" and not was_saved)
+  })
+}
