@@ -24,10 +24,14 @@ pub fn Record.encode(self) -> List<u8> { sealed(bytes.encode(self)) }
 
 // A record that's whole, but of another slab, counts as damaged.
 pub fn decode(saved: [u8], number: SlabNumber) -> Found {
+  claim result is :damaged or (result is :intact(kept) and kept.number == number)
+
   payload = unsealed(saved) else return :damaged
   kept = bytes.try_decode<Record>(payload) else return :damaged
   if kept.number == number { :intact(kept) } else { :damaged }
 }
+
+pub proof fn reads_back(kept: Record) { claim decode(kept.encode(), kept.number) == :intact(kept) }
 
 pub fn Record.has_progress(self) -> Bool {
   @has_star or @trails.any(trail => not trail.prints.is_empty())

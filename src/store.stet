@@ -58,6 +58,31 @@ type Unreadable {}
 
 // `jumble` is the slab that the record is of.
 pub fn save(ours: Record, jumble: Slab) {
+  claim if succeeds { write returned _ }
+
+  // What's there is replaced only if it's known to be sound, or has been set aside.
+  claim before write(_) {
+    last load(ours.number) returned found
+      and (found is :nothing
+        or (found is :intact(theirs) and theirs.fits(jumble))
+        or set_aside returned _)
+  }
+
+  // Our trails are written whole, unless those that are there are from a later change.
+  claim before write(written) {
+    written.trails == ours.trails
+      or (last load(ours.number) returned :intact(theirs)
+        and theirs.changed_at > ours.changed_at
+        and written.trails == theirs.trails)
+  }
+
+  // A save neither loses a star nor makes one up.
+  claim before write(written) {
+    last load(ours.number) returned found
+      and written.number == ours.number
+      and written.has_star == (ours.has_star or (found is :intact(theirs) and theirs.has_star))
+  }
+
   _turn = take_turn()
   name = file_name(ours.number)
   var next = ours
@@ -72,7 +97,11 @@ pub fn save(ours: Record, jumble: Slab) {
     :unreadable => fail Unreadable {}
   }
 
-  io.save("{folder()}/{name}", next.encode())
+  write(next)
+}
+
+fn write(kept: Record) {
+  io.save("{folder()}/{file_name(kept.number)}", kept.encode())
 }
 
 const bookmark_name = "last-opened"

@@ -37,22 +37,24 @@ pub fn Tracing.of(slab: Slab, trails: [Trail]) -> Tracing? {
   fits = trails.size == slab.animals.size
     and slab.animals.all(animal => trails.any(trail => trail.animal == animal))
     and trails.all(trail => trail.prints.all(print => slab.prints.has(print)))
-    and not repeats_a_print(trails)
+    and uses_prints_once(trails)
   if fits { Tracing { slab, trails } } else { none }
 }
 
-fn repeats_a_print(trails: [Trail]) -> Bool {
-  claim result == not rules.shares_no_print(trails)
+fn uses_prints_once(trails: [Trail]) -> Bool {
+  claim result == rules.shares_no_print(trails)
 
-  any a in 0..trails.size {
-    any b in 0..trails.size {
-      any i in 0..trails[a].prints.size {
-        any j in 0..trails[b].prints.size {
-          (a != b or i != j) and trails[a].prints[i] == trails[b].prints[j]
-        }
-      }
+  every place in 0..trails.size {
+    has_no_repeat(trails[place].prints) and every earlier in 0..place {
+      not trails[place].prints.any(print => trails[earlier].prints.has(print))
     }
   }
+}
+
+fn has_no_repeat(prints: [Print]) -> Bool {
+  claim result == prints.all_distinct(print => print)
+
+  every at in 0..prints.size { not prints[..at].has(prints[at]) }
 }
 
 // The print is on the slab, and in no trail.
