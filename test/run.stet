@@ -1,10 +1,14 @@
-// Plays the first slab in the built program, PROGRAM, on a terminal of its own, and then opens the
-// slab that has the largest number.
+// Plays the built program, PROGRAM, on a terminal of its own: the first slab, the slab that has the
+// largest number, and a shelf of a thousand.
 import exec
+import io
 import net
 import settings
 import tasks
 import extra/tui
+import ../src/quarry
+import ../src/record { Record }
+import ../src/solver
 
 // Plays the program's output on `screen`, which is a terminal emulator, until that shows `text`.
 fn wait_for(terminal: net.Conn, edit screen: tui.Pane, text: Str) {
@@ -14,8 +18,9 @@ fn wait_for(terminal: net.Conn, edit screen: tui.Pane, text: Str) {
   }
 }
 
-// Sends each group of keys, waits for the text that goes with it, and then quits.
-fn play(slab: Int, turns: [(Str, Str)]) {
+// Sends each group of keys, waits for the text that goes with it, and then quits. Returns how
+// long the slowest group took. The first one's time includes starting the program.
+fn play(slab: Int, turns: [(Str, Str)]) -> Duration {
   program = settings.program("PROGRAM") else panic("PROGRAM isn't set")
   options = exec.Start {
     input: :terminal,
@@ -27,12 +32,15 @@ fn play(slab: Int, turns: [(Str, Str)]) {
     settings: [exec.EnvVar { name: "XDG_STATE_HOME", value: "state" }],
   }
 
+  var since = Clock.monotonic(), slowest = 0s
   :started(child) = exec.start("{program} {slab}", options) else panic("it didn't start")
   terminal = Exec.stream(child, :input) else panic("it has no terminal")
   var screen = tui.Pane.new(80, 24, 0)
   for (keys, text) in turns {
     terminal.add(keys.bytes)
     wait_for(terminal, edit screen, text)
+    slowest = max(slowest, Clock.monotonic() - since)
+    since = Clock.monotonic()
   }
 
   terminal.add("q".bytes)
@@ -40,10 +48,29 @@ fn play(slab: Int, turns: [(Str, Str)]) {
   // Read to the end, since it can't end while the terminal's buffer is full.
   while tasks.limit_waits(10s, () => terminal.next()) is not none {}
   if not exec.wait_for_end(child) is :exited(0) { panic("it didn't end cleanly") }
+  slowest
+}
+
+// Gives slabs 2 to 1,001 a full record each. They're all slab 5's, since digging each would be
+// slow, and the shelf doesn't check that a record fits.
+fn fill_shelf() {
+  jumble = quarry.dig(5)
+  trails = solver.explanations(jumble)[0]
+  for number in 2..=1001 {
+    kept = Record {
+      number,
+      print_count: jumble.prints.size,
+      trails,
+      has_star: true,
+      changed_at: Clock.now(),
+    }
+
+    io.save("state/footprints/slab-{number}", kept.encode(), durable: false)
+  }
 }
 
 fn main() {
-  play(1, [
+  _ = play(1, [
     ("", "Long ago"),
     (" ", "In order of arrival"),
     ("\t\t[[ssssssss h", "could come next for Tallneck"),
@@ -53,5 +80,13 @@ fn main() {
     ("", "♪"),
     ("n", "No. 2"),
   ])
-  play(Int.max_value(), [("", "No. 9223372036854775807")])
+  _ = play(Int.max_value(), [("", "No. 9223372036854775807"), (" l", "Slab 9223372036854775807")])
+
+  fill_shelf()
+
+  // Slab 1 is the slowest to start at, since it looks at every slab to decide about the guide.
+  slowest = play(1, [("", "The slab is explained!"), ("l", "The shelf: 1,001 stars")])
+  if slowest >= 1s {
+    panic("with a thousand slabs, starting or the shelf took {slowest}")
+  }
 }
