@@ -2,8 +2,8 @@
 
 ## Open questions about the spec
 - **Should a ★ outlive damage to its slab's file?** It's kept in that file, so it's lost with the
-  trails when the file can't be read at all, and the game says so. That's not taken to break rule 13,
-  since nothing done in the game caused it. Explaining the slab again earns it back.
+  trails when the file is cut or garbled, and the game says that the file is damaged. That's not taken
+  to break rule 13, since nothing done in the game caused it. Explaining the slab earns it back.
 
 ## Rules that must always hold
 1. No print is ever in two trails, or twice in one.
@@ -66,7 +66,8 @@
   slab 1. Failing to note which slab is open counts too.
 - A slab whose file is damaged, doesn't fit it or can't be read opens fresh, and says so until the
   first action. A damaged file stays where it is until the slab's next save, which sets it aside
-  under a new name. While a file can't be read, its slab isn't saved.
+  under a new name. While a file can't be read, its slab isn't saved. If it can be read again, a
+  change to the fresh slab replaces its trails, as any later change does.
 - With two windows on one slab, the last change wins, whole, and a ★ from either stays. A save that's
   tried again doesn't replace a change that was made later, by the machine's clock.
 - The dance repeats until the player leaves it: arrivals one by one, all together, and a bow. Its
