@@ -65,7 +65,7 @@ pub fn save(ours: Record, jumble: Slab) {
     last load(ours.number) returned found
       and (found is :nothing
         or (found is :intact(theirs) and theirs.fits(jumble))
-        or set_aside returned _)
+        or set_aside(file_name(ours.number)) returned _)
   }
 
   // Our trails are written whole, unless those that are there are from a later change.
