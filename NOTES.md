@@ -1,9 +1,9 @@
 # Notes
 
 ## Open questions about the spec
-- **Should a ★ outlive damage to its slab's file?** It's kept in that file, so it's lost with the
-  trails when the file is cut or garbled, and the game says that the file is damaged. That's not taken
-  to break rule 13, since nothing done in the game caused it. Explaining the slab earns it back.
+- **What should `f` do when the one print that fits is in a trail already?** The ticket has it link
+  the one print on the slab that fits, which would break rule 1. So it stops there, leaves that trail
+  alone, and says whose the print is.
 
 ## Rules that must always hold
 1. No print is ever in two trails, or twice in one.
@@ -24,6 +24,9 @@
     that it couldn't.
 12. Whatever is in the folder, no print is in two trails, and only an explained slab dances.
 13. Only explaining a slab gives it a ★, and nothing that I do in the game takes one away.
+14. While a trail is an unbroken piece of its animal's true one, `f` adds only right prints to it.
+15. `f` goes by the trail as it's drawn, and never by the answer.
+16. One `u` takes back all that one `f` linked. An `f` that links nothing adds nothing to undo.
 
 ## Other rules that a player would notice
 - Each animal crosses the whole slab before the next one arrives.
@@ -47,6 +50,13 @@
 - A hint stays while the cursor moves, and while the player looks at the guide, the shelf or another
   slab. Any other action ends it. If it speaks of "this print" or "here", and the cursor has left
   that print, the print is marked `!` and the hint says "at the !".
+- `f` links the next print for as long as exactly one fits and the trail lacks prints. A print fits
+  if the trail would have no conflict in its own links with it. Other trails, circles, the order of
+  arrival and the edges don't come into that. So two may fit though one of them is in a trail already.
+- `f` can't begin if the trail has fewer steps than its gait, has a conflict in a link, or has all its
+  prints or more. It gives the first of those reasons that applies.
+- After `f`, the cursor is on the top one of two prints that fit, or else on the last print linked, if
+  any. Its message stays until the next action. If it explains the slab, the dance begins instead.
 - Cutting a trail at its first print frees just that print.
 - Each slab keeps its trails, its order of arrival and its ★ between sittings. Undo, hints, the cursor
   and the chosen animal last until the player quits.
@@ -68,6 +78,7 @@
   first action. A damaged file stays where it is until the slab's next save, which sets it aside
   under a new name. While a file can't be read, its slab isn't saved. If it can be read again, a
   change to the fresh slab replaces its trails, as any later change does.
+- A ★ is kept in its slab's file, and may be lost if that's damaged. That doesn't break rule 13.
 - With two windows on one slab, the last change wins, whole, and a ★ from either stays. A save that's
   tried again doesn't replace a change that was made later, by the machine's clock.
 - The dance repeats until the player leaves it: arrivals one by one, all together, and a bow. Its
