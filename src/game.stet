@@ -1,5 +1,6 @@
 // The state of the game, and what the player can do to it. It knows nothing about the screen.
 import ./cursor { Cursor }
+import ./following
 import ./hints { Hint }
 import ./order
 import ./quarry { SlabNumber }
@@ -33,6 +34,8 @@ pub type Game {
   // The place, in the order of arrival, of the animal that's being traced.
   pub readonly selected: Size = 0,
   pub readonly refusal: Refusal? = none,
+  // What came of following a gait, if that was the last action.
+  pub readonly followed: following.Outcome? = none,
   // A hint stays while the cursor moves, so that the player can look around.
   pub readonly hint: Hint? = none,
   // How long the dance has been going. It only counts while the slab is explained.
@@ -107,6 +110,8 @@ pub type Action =
   // Selects the animal that's this many places later, going round at the ends.
   | select_later(Int)
   | link(End)
+  // Carries the selected trail on by its gait.
+  | follow
   | unlink_last
   | cut
   | take_trail
@@ -122,6 +127,7 @@ pub fn Game.act(edit self, action: Action) {
 
   before = Snapshot { tracing: @tracing, selected: @selected }
   @refusal = none
+  @followed = none
   @loss = none
   @dance_ticks = 0
   if action is not :move(_) { @hint = none }
@@ -140,6 +146,7 @@ fn Game.apply(edit self, action: Action) {
       @go_to_trail_end()
     }
     :link(end) => @link(end)
+    :follow => @follow()
     :unlink_last => @unlink_last()
     :cut => @cut()
     :take_trail => @take_trail()
@@ -163,6 +170,18 @@ fn Game.link(edit self, end: End) {
   }
 
   _ = @tracing.link(@selected, end, print)
+}
+
+fn Game.follow(edit self) {
+  proved require @hint is none
+
+  outcome = following.follow(edit @tracing, @selected)
+  @followed = outcome
+  if outcome.stop is :two_fit(top) {
+    @cursor = Cursor.on(@tracing.slab, top)
+  } else if outcome.linked_count > 0 {
+    @go_to_trail_end()
+  }
 }
 
 fn Game.unlink_last(edit self) {

@@ -79,6 +79,28 @@ test "the selection follows an animal through the order of arrival, as far as th
   expect game.selected == 2
 }
 
+test "following that links nothing leaves the cursor, and adds nothing to undo" {
+  var game = if each(true, false) { small_game() } else { with_dasher_traced() }
+  game.act(:move(:south))
+  before = game
+  game.act(:follow)
+  expect game.followed?.linked_count == 0 and Game { ..game, followed: none } == before
+}
+
+test "following stops short of another trail's print, with the cursor on the last one linked" {
+  var game = small_game()
+  for print in dasher_prints()[..3] { game.act_on(print, :link(:last)) }
+  game.act(:select_later(1))
+  game.act_on(dasher_prints()[4], :link(:last))
+  game.act(:select_later(-1))
+  game.act(:follow)
+  expect wording.followed(game.trail(), game.followed else panic("it has just followed"))
+    == "Linked 1 print. The only print that fits is already in Mudpup's trail."
+  expect game.print_at_cursor() == dasher_prints()[3]
+  game.act(:move(:east))
+  expect game.followed is none
+}
+
 const some_actions: List<Action> = [
   :move(:east),
   :move(:south),
@@ -87,6 +109,7 @@ const some_actions: List<Action> = [
   :select_later(1),
   :link(:last),
   :link(:first),
+  :follow,
   :unlink_last,
   :cut,
   :take_trail,

@@ -15,6 +15,7 @@ const page = [
   "        A gait repeats, and may begin at any step. You work out each *??*.",
   "*Order*   Where two prints share a spot, the one that's drawn above the line",
   "        is on top, so it was made later.",
+  "To begin, look near an edge for a print that points inward.",
   "",
   "*Arrows*, *wasd*  move                      *Tab*  choose an animal",
   "*Space*, *Enter*  link as its next print    *[ ]*  it arrived earlier, or later",
@@ -23,8 +24,7 @@ const page = [
   "*x*             cut a trail here          *n p*  next slab, previous slab",
   "*u*             undo                      *q*    quit",
   "*c*             start the slab over       *l*    the shelf, a list of your slabs",
-  "",
-  "To begin, look near an edge for a print that points inward.",
+  "*f*             follow the gait onward, once the trail shows all its steps",
 ]
 
 pub fn draw(edit frame: Frame, at: Layout) {

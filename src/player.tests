@@ -64,7 +64,7 @@ pub fn Player.go_to(edit self, print: slab.Print) -> Frame {
 pub fn Player.wander(edit self, edit rng: Rng) -> Frame {
   prints = @app.game.tracing.slab.prints
   _ = @go_to(prints[rng.below(prints.size)])
-  keys = [" ", " ", " ", "b", "\x7f", "x", "t", "\t", "[", "]", "u", "h", "h", "w", "d"]
+  keys = [" ", " ", " ", "b", "f", "\x7f", "x", "t", "\t", "[", "]", "u", "h", "h", "w", "d"]
   for _ in 0..rng.between(1, 3) { _ = @press(keys[rng.below(keys.size)]) }
   @press("")
 }

@@ -65,6 +65,7 @@ fn read_keys(edit app: App) {
   if is_shift_tab_pressed() { app.act(:select_later(-1)) }
   if is_typed(' ') or ui.is_pressed(:enter) { app.act(:link(:last)) }
   if is_typed('b') { app.act(:link(:first)) }
+  if is_typed('f') { app.act(:follow) }
   if is_backspace_pressed() { app.act(:unlink_last) }
   if is_typed('x') { app.act(:cut) }
   if is_typed('t') { app.act(:take_trail) }
@@ -191,6 +192,9 @@ fn draw_puzzle(edit frame: Frame, at: Layout, game: Game) {
     draw_message(edit frame, at, wording.loss(reason), palette.warning)
   } else if game.refusal is some(reason) {
     draw_message(edit frame, at, wording.refusal(reason), palette.warning)
+  } else if game.followed is some(outcome) {
+    style = if outcome.linked_count == 0 { palette.warning } else { palette.advice }
+    draw_message(edit frame, at, wording.followed(game.trail(), outcome), style)
   } else if game.hint is some(hint) {
     draw_message(edit frame, at, wording.hint(game, hint), palette.advice)
   } else if game.tracing.has_every_print() {

@@ -142,7 +142,7 @@ test "any keys can be pressed, and the hints always fit their rows" (
   var player = Player.new(number), rng = random.new(seed)
   keys = [
     "w", "a", "s", "d", "dd", "ss", " ", " ", " ", "b", "\x7f", "x", "t", "\t", "[", "]", "u", "h",
-    "h", "?",
+    "h", "f", "?",
   ]
   for _ in 0..60 {
     _ = player.press(keys[rng.below(keys.size)])
@@ -198,6 +198,7 @@ test "each key for changing trails does what README.md says" {
     (" ", Action.link(:last)),
     ("\r", Action.link(:last)),
     ("b", Action.link(:first)),
+    ("f", Action.follow),
     ("\x7f", Action.unlink_last),
     ("x", Action.cut),
     ("t", Action.take_trail),
@@ -338,4 +339,25 @@ test "a slab that was left explained dances, and u does nothing there" {
   dancing = later.watch(30)
   expect dancing.text().lines()[23].trim() == "n next slab   r from the top   c start over   q quit"
   expect later.press("u").runs() == dancing.runs()
+}
+
+test "the guide names f" {
+  var player = Player.new(1)
+  expect player.press("?").text().lines()[21].words().list()[..4] == ["f", "follow", "the", "gait"]
+}
+
+test "f says what it linked, even if that was the last free print" {
+  var player = Player.new(1)
+  _ = player.trace_all()
+  expect message(player.press("\x7ff")) == "Linked 1 print. Dasher's trail has all its prints."
+  expect message(player.press("s")).contains("isn't explained yet")
+}
+
+test "f does nothing in the dance or on the shelf" {
+  var player = Player.new(1)
+  _ = player.solve()
+  _ = player.press(each("", "u\x7fl"))
+  shown = player.watch(30)
+  before = player.app
+  expect player.press("f").runs() == shown.runs() and player.app == before
 }

@@ -1,6 +1,7 @@
 // What the game says to the player.
 import ./conflicts { Conflict }
 import ./dance { Figure }
+import ./following { Outcome }
 import ./game { Game, Loss, Refusal }
 import ./hints { Hint, Objection, RuledOut }
 import ./slab { Print, Step, Trail, Turn, step_between }
@@ -34,6 +35,22 @@ pub fn refusal(reason: Refusal) -> Text {
     :empty_trail => "This animal has no prints to take back."
     :nothing_to_undo => "There's nothing to undo."
   }
+}
+
+pub fn followed(trail: Trail, outcome: Outcome) -> Text {
+  who = name(trail)
+  reason: Text = match outcome.stop {
+    :gait_not_shown => "{who}'s trail doesn't show the whole gait yet. That takes {trail.animal.gait.size + 1} prints."
+    :has_conflict => "{who}'s trail has a conflict. Press h for a hint."
+    :has_all_prints => "{who}'s trail has all its prints."
+    :too_long => "{who}'s trail has all its prints, and {trail.prints.size - trail.animal.print_count} too many."
+    :none_fits => "No print fits {who}'s next step."
+    :two_fit(_) => "Two prints fit {who}'s next step: this one, and the one beneath it."
+    :taken(owner) => "The only print that fits is already in {owner.title}'s trail."
+  }
+
+  if outcome.linked_count == 0 { return reason }
+  "Linked {outcome.linked_count.with_noun("print", "prints")}. {reason}"
 }
 
 pub table loss(reason: Loss) -> Str {

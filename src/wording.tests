@@ -55,3 +55,25 @@ test "every step has a sign of its own, and words that agree with it" {
   expect words.contains("sharp") == (taken.turn.abs() == 2)
   expect words.contains(", {taken.stride} spot")
 }
+
+test "every reason to stop following fits in the two rows for messages" {
+  trail = crossroads()[2]
+  stop = each(
+    following.Stop.gait_not_shown,
+    :has_conflict,
+    :has_all_prints,
+    :too_long,
+    :none_fits,
+    :two_fit(trail.prints[0]),
+    :taken(:hornface),
+  )
+  text = followed(trail, Outcome { linked_count: 10, stop })
+  expect tui.wrap([tui.Run { text }], 78).size <= 2
+}
+
+test "a trail that's too long to follow is told by how much" {
+  var trail = copy crossroads()[2]
+  trail.animal.print_count = 4
+  expect followed(trail, Outcome { linked_count: 0, stop: :too_long })
+    == "Tallneck's trail has all its prints, and 2 too many."
+}
