@@ -6,7 +6,7 @@ import ./slab { Animal, Print, Trail }
 import ./tracing { Tracing }
 
 // `piece` is a run of `whole` that begins at `start`.
-spec fn is_piece(piece: [Print], whole: [Print], start: Int) -> Bool {
+pub spec fn is_piece(piece: [Print], whole: [Print], start: Int) -> Bool {
   0 <= start <= whole.size - piece.size
     and every at in 0..piece.size { piece[at] == whole[start + at] }
 }
@@ -121,7 +121,7 @@ pub proof fn true_trail_is_never_faulted(
   }
 }
 
-proof fn piece_can_be_walked(animal: Animal, piece: [Print], whole: [Print], start: Size) {
+pub proof fn piece_can_be_walked(animal: Animal, piece: [Print], whole: [Print], start: Size) {
   require rules.could_walk(animal, whole) and is_piece(piece, whole, start)
   claim rules.could_walk(animal, piece)
 

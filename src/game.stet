@@ -125,6 +125,23 @@ pub type Action =
 pub fn Game.act(edit self, action: Action) {
   claim @has_star == (old @has_star or rules.is_explanation(@tracing.trails, @tracing.slab))
 
+  claim if action is :follow {
+    following.is_followed((old self).trail(), @trail(), @tracing.slab.prints)
+      and @followed is some(outcome)
+      and following.is_true(outcome.stop, @tracing, @selected)
+  }
+
+  // Following adds one thing to undo, or nothing if it links nothing.
+  claim if action is :follow {
+    if @tracing == old @tracing {
+      @past == old @past
+    } else {
+      @past.size == (old @past).size + 1 and @past[@past.size - 1].tracing == old @tracing
+    }
+  }
+
+  claim if action is :undo and (old @past).last() is some(earlier) { @tracing == earlier.tracing }
+
   before = Snapshot { tracing: @tracing, selected: @selected }
   @refusal = none
   @followed = none
