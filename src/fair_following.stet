@@ -56,11 +56,11 @@ proof fn forced_print_is_right(
   require following.is_forced(next, whole.animal, piece, on_slab)
   claim whole.prints.get(start + piece.size) == some(next)
 
-  // The true trail can't end here, since its gait would then lead off the slab.
-  end = start + piece.size
-  period = whole.animal.gait.size
   prove rules.could_walk(whole.animal, piece + [next])
-  prove rules.step_onto(piece + [next], piece.size) == rules.step_onto(whole.prints, end - period)
+
+  end = start + piece.size
+
+  // The true trail can't end here, since its gait would then lead off the slab.
   prove end < whole.prints.size
 
   // So the print that really comes next fits too, and only one does.
