@@ -85,8 +85,12 @@ fn main() {
   fill_shelf()
 
   // Slab 1 is the slowest to start at, since it looks at every slab to decide about the guide.
-  slowest = play(1, [("", "The slab is explained!"), ("l", "The shelf: 1,001 stars")])
+  slowest = play(1, [
+    ("", "The slab is explained!"),
+    ("c\t\tssssssss w dd f", "Linked 8 prints."),
+    ("l", "The shelf: 1,001 stars"),
+  ])
   if slowest >= 1s {
-    panic("with a thousand slabs, starting or the shelf took {slowest}")
+    panic("with a thousand slabs, starting, following or the shelf took {slowest}")
   }
 }
