@@ -125,10 +125,15 @@ pub type Action =
 pub fn Game.act(edit self, action: Action) {
   claim @has_star == (old @has_star or rules.is_explanation(@tracing.trails, @tracing.slab))
 
+  // Following carries on the selected trail and no other, and gives a true reason for stopping.
   claim if action is :follow {
     following.is_followed((old self).trail(), @trail(), @tracing.slab.prints)
       and @followed is some(outcome)
       and following.is_true(outcome.stop, @tracing, @selected)
+      and @selected == old @selected
+      and every other in 0..@tracing.trails.size {
+        other == @selected or @tracing.trails[other] == (old @tracing).trails[other]
+      }
   }
 
   // Following adds one thing to undo, or nothing if it links nothing.
