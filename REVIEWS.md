@@ -51,3 +51,43 @@ Each of these was seen. NOTES.md allows the first two, but they lose a player's 
 3. **Should a slab's file be allowed to be a link?** If it leads to a file in the same folder, the
    slab comes back, but every change is "not saved". If it leads outside, it "couldn't be read". The
    game gives no reason for either. A link for the whole folder works.
+
+## 2027-01-07, a second review, of 0dfab3e
+One small bug, with a key. The code is the same as at the review above, so its bugs and questions
+still stand. This one looked where that one didn't.
+
+### What was tried
+All of this was in the built program, on a terminal.
+- **Editing and hints.** About 14,000 actions at 80 by 24, most of them random: Space, `b`, Backspace,
+  `x`, `t`, `[`, `]`, Tab, `c` and `u`. The prints, the cards, and the names, steps and counts in about
+  20,000 hints, of all 20 wordings, were compared with a model written for this review. None was
+  false or cut short, and the `!` was on the right print. One trail was given all 49 prints of slab 5.
+- **The dance.** Slabs 1 to 40 were explained backward with `b`, started again, and watched for a whole
+  round. The gaits, the landings and their order were right. Also a terminal that stalls or closes.
+- **Permissions.** Eleven modes on a slab's file, `last-opened`, the folder and its parent, and a write
+  cut short by a limit on file size. Each failed save was shown, and was made good once it could be.
+- **The folder,** removed, moved or replaced in play, with a copy of itself inside, with a hard link
+  to a slab's file, and with that file copied under other names.
+- **Terminals.** Eight settings of `TERM`, `NO_COLOR`, sizes up to 500 by 200, signals, and in tmux,
+  Ctrl-Z with a resize, starting in the background, and the keypad.
+
+Not tried: a real full disk, a power cut, a clock that's set back, and files that another user owns.
+
+### Bugs
+**1. In tmux, the keypad's Enter does nothing.** Nothing is lost, and the main Enter key works.
+- Input: start on slab 5 in tmux 3.3a, with no settings. Press `l`, and then 2, 4 and Enter on the
+  keypad, as `tmux send-keys l KP2 KP4 KPEnter` does. A terminal sends that Enter as `ESC O M` in the
+  keypad mode that tmux asks for, and tmux passes it on as `\n`. So sending `l24\n` shows it too.
+- Right answer: slab 24 opens, since README.md says "Enter opens it". Without tmux, the game does
+  take `ESC O M` as Enter.
+- What it did: it took the digits, and stayed on the shelf at "Open slab: 24". In the puzzle, that
+  Enter links nothing.
+
+### For the owner to decide
+Both of these were seen, and NOTES.md allows them.
+1. **Should the shelf say that it has left slabs out?** Explain slab 1, and quit. Make `slab-1`
+   unreadable, or cut it short. Start on slab 5, and press `l`. The shelf says "0 stars", with no row
+   for slab 1 and no warning. A player finds out why only by opening that slab.
+2. **Should `c` ask first, or be undoable in the next sitting?** It lies among `x`, `d` and `f`, and is
+   saved at once. No message says what it did, or that `u` takes it back. After `c` and `q`, the slab's
+   trails are gone for good, even a whole explanation, though its ★ stays.
