@@ -111,3 +111,14 @@ test "the guide doesn't hide that slab 1 couldn't be brought back" {
   app = App.new(1)
   expect app.game.loss == :damaged and not app.is_guide_open
 }
+
+test "a file that couldn't be read as its slab opened is set aside, even if it can be read now" {
+  var earlier = App.new(1)
+  earlier.act(:link(:last))
+  kept = Fs.files["state/footprints/slab-1"]
+  Fs.denied = ["state/footprints/slab-1"]
+  var app = App.new(1)
+  Fs.denied = []
+  app.act(:arrive_later(1))
+  expect app.is_saved() and Fs.files.get("state/footprints/slab-1.damaged-1") == kept
+}

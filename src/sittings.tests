@@ -1,4 +1,6 @@
 // Runs the real main, one or several at a time, on terminals that share a simulated disk.
+import file_details
+import io
 import extra/tui { Frame }
 import server/scenarios { HostProcess, main_host, read_file_bytes, start_command, wait, write_file }
 import ./cursor { Cursor }
@@ -235,5 +237,69 @@ test "a kill, a power cut or a failing disk during a save damages nothing" with 
     expect not shown.text().contains("What was kept")
     expect cards(shown)[1..] == ["Tallneck 3/12", "Hornface 0/10"]
     expect cards(shown)[0] == "Dasher 1/8" or (cards(shown)[0] == "Dasher 0/8" and not was_saved)
+  })
+}
+
+fn lay_tallneck() {
+  game = start("1")
+  if shows(game, "", "Long ago") { _ = press(game, " ") }
+  expect shows(game, "\t\t{links(1, [(2, 9), (2, 8), (4, 8)])}f", "11/12")
+  quit(game)
+}
+
+// Returns slab 1's cards, as a new sitting shows them.
+fn kept_cards() -> List<Text> {
+  game = start("1")
+  shown = cards(press(game, ""))
+  quit(game)
+  shown
+}
+
+fn rename(from: Path, to: Path) {
+  main_host().run_function(() => io.rename(from, to) catch e { panic("{e}") })
+}
+
+fn make_link(target: Path, at: Path) {
+  main_host().run_function(() => file_details.make_symlink(target, at) catch e { panic("{e}") })
+}
+
+test "trails on a disk that comes late are set aside, and can be brought back" with scenarios {
+  on_new_machine(() => {
+    main_host().edit_disk(disk => { disk.folders["state/disk"] = true })
+    make_link("disk", "state/footprints")
+    lay_tallneck()
+    rename("state/disk", "state/away")
+    game = start("1")
+    expect shows(game, "", "couldn't be read") and not shows(game, "", "Long ago")
+    rename("state/away", "state/disk")
+    _ = press(game, links(1, [(10, 1), (10, 3)]))
+    quit(game)
+    expect kept_cards() == ["Dasher 2/8", "Hornface 0/10", "Tallneck 0/12"]
+    expect main_host()
+        .edit_disk(disk => disk.files.keys())
+        .filter(path => path.contains(".damaged"))
+      == ["state/disk/slab-1.damaged-1"]
+
+    rename("state/footprints/slab-1.damaged-1", "state/footprints/slab-1")
+    expect kept_cards() == ["Dasher 0/8", "Hornface 0/10", "Tallneck 11/12"]
+  })
+}
+
+test "a file that comes back in place of a broken link is set aside, and its star stays"
+    with scenarios {
+  on_new_machine(() => {
+    first = start("")
+    expect shows(first, explain_first_slab, "The slab is explained!")
+    quit(first)
+    explanation = read_file_bytes("state/footprints/slab-1") else panic("it was saved")
+    rename("state/footprints/slab-1", "away")
+    make_link("nowhere", "state/footprints/slab-1")
+
+    game = start("1")
+    expect shows(game, "", "couldn't be read") and shows(game, links(1, [(10, 1)]), "not saved")
+    rename("away", "state/footprints/slab-1")
+    quit(game)
+    expect shelf_lines(press(start(""), "l")) == ["The shelf: 1 star", "▶ Slab 1 1/30 ★"]
+    expect kept_files().values().has(explanation)
   })
 }
