@@ -1,0 +1,131 @@
+// Draws sittings in which work could be lost, and checks that it isn't.
+import file_details
+import io
+import system { FakeDisk, FakeEnv }
+import tasks
+import ./app { App }
+import ./game { Action }
+import ./record { Record }
+import ./store
+
+with Env = FakeEnv { vars: Map.of_pairs([("XDG_STATE_HOME", "home/state")]) },
+  Fs, Disk, FileInfo, FileControl = FakeDisk.new()
+
+const first_file = "home/state/footprints/slab-1"
+
+table Move | action: Action {
+  link     | :link(:last)
+  unlink   | :unlink_last
+  reorder  | :arrive_later(1)
+  clear    | :start_over
+  undo     | :undo
+  hint     | :hint
+}
+
+// Gives slab 1 a star, and trails that no Move leads to.
+fn keep_work() -> Record {
+  game = App.new(1).game
+  var kept = Record { ..game.to_record(Clock.now()), has_star: true }
+  kept.trails[2].prints = copy game.tracing.slab.prints[5..16]
+  Fs.write_file(first_file, kept.encode())
+  kept
+}
+
+// A name on the way to slab 1's file.
+type Level = home | state | folder | file
+
+fn Level.path(self) -> Path {
+  match self {
+    :home => "home"
+    :state => "home/state"
+    :folder => "home/state/footprints"
+    :file => "home/state/footprints/slab-1"
+  }
+}
+
+// What keeps the game from slab 1's file.
+type Barrier = broken_link(Level) | no_permission
+
+fn Barrier.raise(self) {
+  match self {
+    :broken_link(level) => {
+      io.rename(level.path(), "away")
+      file_details.make_symlink("nowhere", level.path())
+    }
+    :no_permission => Fs.denied = [first_file]
+  }
+}
+
+// Does nothing if it has been lifted already.
+fn Barrier.lift(self) {
+  Fs.denied = []
+  if self is :broken_link(level) and io.exists("away") {
+    io.remove_tree(level.path())
+    io.rename("away", level.path())
+  }
+}
+
+type Event = play(Move) | come_back | fill_disk | empty_disk | remove_link | lift_barrier
+
+test "trails that a slab opened without are reported, and then shown or set aside once" (
+  barrier: Barrier,
+  events: List<Event>,
+) {
+  kept = keep_work()
+  barrier.raise()
+  var app = App.new(1), was_shown = false
+  expect app.game.loss == :unreadable and not app.is_guide_open
+
+  for event in events + [:lift_barrier, :empty_disk, :play(:clear), :play(:link)] {
+    _ = tasks.sleep(1s)
+    match event {
+      :play(move) => app.act(move.action)
+      :come_back => for number in [2, 1] { app.open(number) }
+      :fill_disk => Fs.free_bytes = 0
+      :empty_disk => Fs.free_bytes = 1_000_000
+      :remove_link => if barrier is :broken_link(level) and io.stat(level.path()) is none {
+        io.remove(level.path())
+      }
+      :lift_barrier => barrier.lift()
+    }
+
+    if app.game.tracing.trails == kept.trails { was_shown = true }
+  }
+
+  expect was_shown or Fs.files.count((_, saved) => saved == kept.encode()) == 1
+  later = App.new(1).game
+  expect app.is_saved() and later.tracing == app.game.tracing and later.has_star
+}
+
+test "a failure or a power cut while trails are set aside loses neither them nor their star" {
+  kept = keep_work()
+  if each(true, false) { Barrier.no_permission.raise() } else { Fs.files[first_file] = [] }
+  var app = App.new(1)
+  Barrier.no_permission.lift()
+  io.save(Level.file.path(), kept.encode())
+  io.sync_tree(".")
+
+  (is_power_cut, delay) = (each(true, false), each(0..20))
+  if is_power_cut { Disk.power_loss_after = delay } else { Fs.failing_changes = [delay] }
+  app.act(:link(:last))
+  if is_power_cut { Disk.restart(delay) }
+  expect store.load(1) is :intact(found) and found.has_star
+  expect Fs.files.values().has(kept.encode())
+
+  Fs.failing_changes = []
+  app.save()
+  expect app.is_saved() and Fs.files.get("{first_file}.damaged-1") == kept.encode()
+  expect not Fs.files.has("{first_file}.damaged-2")
+}
+
+test "a folder that simply isn't there means nothing kept, even if it can't be made" {
+  match each(0..4) {
+    0 => {}
+    1 => Fs.free_bytes = 0
+    2 => Fs.write_file("home", "a plain file")
+    else => file_details.make_folder("home", 0o555)
+  }
+
+  app = App.new(1)
+  expect app.game.loss is none and app.is_guide_open
+}
