@@ -1,9 +1,7 @@
 # Notes
 
 ## Open questions about the spec
-- **What should `f` do when the one print that fits is in a trail already?** The ticket has it link
-  the one print on the slab that fits, which would break rule 1. So it stops there, leaves that trail
-  alone, and says whose the print is.
+None.
 
 ## Rules that must always hold
 1. No print is ever in two trails, or twice in one.
@@ -27,6 +25,7 @@
 14. While a trail is an unbroken piece of its animal's true one, `f` adds only right prints to it.
 15. `f` goes by the trail as it's drawn, and never by the answer.
 16. One `u` takes back all that one `f` linked. An `f` that links nothing adds nothing to undo.
+17. Trails that the game couldn't bring back are never overwritten without being set aside.
 
 ## Other rules that a player would notice
 - Each animal crosses the whole slab before the next one arrives.
@@ -75,9 +74,9 @@
   each change and at quitting. Just then, `q` asks first and the parting line is printed, even on
   slab 1. Failing to note which slab is open counts too.
 - A slab whose file is damaged, doesn't fit it or can't be read opens fresh, and says so until the
-  first action. A damaged file stays where it is until the slab's next save, which sets it aside
-  under a new name. While a file can't be read, its slab isn't saved. If it can be read again, a
-  change to the fresh slab replaces its trails, as any later change does.
+  first action. While a file can't be read, its slab isn't saved. The first save that would replace
+  what this window didn't write sets that aside, even if it's sound by then, or is another window's.
+- A slab whose own file is a link needn't be saved.
 - A ★ is kept in its slab's file, and may be lost if that's damaged. That doesn't break rule 13.
 - With two windows on one slab, the last change wins, whole, and a ★ from either stays. A save that's
   tried again doesn't replace a change that was made later, by the machine's clock.

@@ -5,7 +5,7 @@ import ./quarry { SlabNumber }
 import ./record { Bookmark, Record }
 import ./shelf { Shelf }
 import ./slab { Slab }
-import ./store
+import ./store { Missed }
 
 data Change { kept: Record, jumble: Slab }
 
@@ -19,17 +19,24 @@ pub type App {
   // Only a slab that has been changed is saved, since another window may be playing the others.
   unsaved: Map<SlabNumber, Frozen<Change>> = Map(),
   unsaved_bookmark: Bookmark? = none,
+  // The slabs that couldn't be brought back, until what was kept for them has been set aside.
+  missed: Map<SlabNumber, Missed> = Map(),
 }
 
 // The guide opens only for someone who shows no sign of having played before.
 pub fn App.new(number: SlabNumber) -> App {
-  first = load(number)
+  var missed = Map<SlabNumber, Missed>()
+  first = load(number, edit missed)
   is_guide_open =
     number == 1 and first.loss is none and not store.load_all().any(kept => kept.has_progress())
-  App { game: first, is_guide_open }
+  App { game: first, is_guide_open, missed }
 }
 
-fn load(number: SlabNumber) -> Game { Game.new(number, store.load(number)) }
+fn load(number: SlabNumber, edit missed: Map<SlabNumber, Missed>) -> Game {
+  opened = Game.new(number, store.load(number))
+  if opened.loss is not none { missed[number] = Missed {} }
+  opened
+}
 
 // Saves at once if the action changes the trails or their order.
 pub fn App.act(edit self, action: Action) {
@@ -51,7 +58,12 @@ pub fn App.turn_to(edit self, offset: Int) {
 // The slab that's left is kept as it is.
 pub fn App.open(edit self, number: SlabNumber) {
   if number != @game.number {
-    next: Game = if @visited.swap_remove(number) is some(kept) { kept } else { load(number) }
+    next: Game = if @visited.swap_remove(number) is some(kept) {
+      kept
+    } else {
+      load(number, edit @missed)
+    }
+
     left = replace(edit @game, next)
     @visited[left.number] = Frozen.of(left)
   }
@@ -76,8 +88,13 @@ pub fn App.mark_opened(edit self) {
 // Tries to save all that isn't saved yet. What fails is left for the next try.
 pub fn App.save(edit self) {
   for change in @unsaved.values() {
-    store.save(change.kept, change.jumble) catch _ { continue }
-    _ = @unsaved.swap_remove(change.kept.number)
+    number = change.kept.number
+    match store.save(change.kept, change.jumble, @missed.get(number)) catch _ { continue } {
+      some(still) => @missed[number] = still
+      none => _ = @missed.swap_remove(number)
+    }
+
+    _ = @unsaved.swap_remove(number)
   }
 
   bookmark = @unsaved_bookmark else return

@@ -102,7 +102,8 @@ test "the guide opens by itself on slab 1, until some slab has a linked print or
   expect not App.new(1).is_guide_open
   app.act(:start_over)
   expect App.new(1).is_guide_open
-  store.save(Record { ..app.game.to_record(Clock.now()), has_star: true }, app.game.tracing.slab)
+  starred = Record { ..app.game.to_record(Clock.now()), has_star: true }
+  _ = store.save(starred, app.game.tracing.slab, none)
   expect not App.new(1).is_guide_open
 }
 

@@ -27,12 +27,16 @@ fn screen_options() -> ui.Options {
   ui.Options { uses_mouse: false, palette: if palette is :ansi16 { :no_color } else { palette } }
 }
 
+// How a sitting ended, and on which slab.
+data Parting { ending: ui.Ending, number: SlabNumber, is_saved: Bool }
+
 // Takes over the terminal, runs the view until it ends, and then puts the terminal back.
-fn run_on_screen(edit app: App) -> ui.Ending {
-  (ending, received) = terminal.full_screen(time_to_stop, screen => with ScreenIo = screen.io() {
+fn run_on_screen(number: SlabNumber) -> Parting {
+  (parting, received) = terminal.full_screen(time_to_stop, screen => with ScreenIo = screen.io() {
     // This waits until now, since a game that gets no terminal has opened nothing.
+    var app = App.new(number)
     app.mark_opened()
-    reason = ui.run(
+    ending = ui.run(
       edit app,
       screen_options(),
       (edit draft, edit provider) => with ui.View = edit provider { view.show(edit draft) },
@@ -40,26 +44,25 @@ fn run_on_screen(edit app: App) -> ui.Ending {
 
     // A signal cancels this task, and a save then works only as a cleanup.
     as_cleanup(() => app.save())
-    reason
+    Parting { ending, number: app.game.number, is_saved: app.is_saved() }
   })
 
   // If a signal stopped the program, it exits by that signal once main has returned.
   if received is some(signal) { Signals.exit_with_signal(signal) }
-  ending
+  parting
 }
 
 fn main() -> u8 {
   options = cli.read<Options>("footprints") catch e { return cli.report(e) }
-  var app = App.new(options.slab else store.last_opened() else 1)
-  ending = run_on_screen(edit app) catch e {
+  parting = run_on_screen(options.slab else store.last_opened() else 1) catch e {
     return io.report(1, "footprints: can't use the terminal: {e}")
   }
 
-  if not app.is_saved() {
-    Console.print("To come back to this slab, run: footprints {app.game.number}")
+  if not parting.is_saved {
+    Console.print("To come back to this slab, run: footprints {parting.number}")
   }
 
-  match ending {
+  match parting.ending {
     :quit => 0
     :interrupted => 130  // as a shell reports Ctrl-C
   }

@@ -37,7 +37,7 @@ test "the terminal is put back after SIGTERM" {
 test "it says so if there's no terminal" {
   Terminal.attached = false
   expect main() == 1 and Log.lines.any(line => line.contains("can't use the terminal"))
-  expect Fs.files.is_empty()
+  expect Fs.files.is_empty() and not Fs.is_folder("state")
 }
 
 test "it begins at the slab that's named, and says how to come back if it couldn't save" {

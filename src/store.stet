@@ -1,10 +1,11 @@
 // The folder in which progress is kept. Each slab has a file of its own, so that damage to one
 // leaves the others alone. No other module uses files.
+import file_details
 import io
 import settings
 import ./quarry { SlabNumber }
 import ./record { Bookmark, Found, Record }
-import ./slab { Slab }
+import ./slab { Slab, Trail }
 
 type NoFolder {}
 
@@ -23,16 +24,33 @@ fn number_in(name: Str) -> SlabNumber? {
   SlabNumber.of(try digits.to_int())
 }
 
-// Returns none if there's no such file. A pipe or a folder in its place reads as a damaged file.
+type Unreadable {}
+
+// Returns none if there's no such file, but fails for a link that leads nowhere. A pipe or a folder
+// in its place reads as a damaged file.
 fn contents(name: Str) -> List<u8>? {
   home = folder() catch NoFolder(_) { return none }
-  stat = try io.stat("{home}/{name}")
+  if not io.exists("{home}/{name}") { return none }
+  stat = io.stat("{home}/{name}") else fail Unreadable {}
   if stat.kind is :file { io.read("{home}/{name}") } else { List<u8>() }
 }
 
-// This changes nothing, so a damaged slab says so each time that it's opened, until it's saved
+fn make_folder() {
+  home = folder()
+  if io.stat(home) is none { io.make_folders(home) }
+}
+
+// Whether the folder, or one above it, is a link that leads nowhere. The game may not look above
+// its folder, so it tries to make that, which fails with :missing only behind such a link.
+fn is_behind_broken_link() -> Bool {
+  make_folder() catch e { return e is io.Error { reason: :missing, .. } }
+  false
+}
+
+// This changes no file, so a damaged slab says so each time that it's opened, until it's saved
 // anew.
 pub fn load(number: SlabNumber) -> Found {
+  if is_behind_broken_link() { return :unreadable }
   saved = contents(file_name(number)) catch _ { return :unreadable }
   record.decode(saved else return :nothing, number)
 }
@@ -49,15 +67,16 @@ const max_wait = 1s
 // Keeps other games from saving until the result is dropped. Reading needs no turn, since a file is
 // only ever replaced whole.
 fn take_turn() -> io.Lock {
-  home = folder()
-  if io.stat(home) is none { io.make_folders(home) }
-  io.lock("{home}/", max_wait)
+  make_folder()
+  io.lock("{folder()}/", max_wait)
 }
 
-type Unreadable {}
+// Says that a slab was opened without what was kept for it. Any trails that turn up in its file
+// may be those, unless they're `own`, which are the last that this game knew to be there.
+pub data Missed { own: List<Trail>? = none }
 
-// `jumble` is the slab that the record is of.
-pub fn save(ours: Record, jumble: Slab) {
+// `jumble` is the slab that the record is of. Returns the `missed` for the slab's next save.
+pub fn save(ours: Record, jumble: Slab, missed: Missed?) -> Missed? {
   claim if succeeds { write returned _ }
 
   // What's there is replaced only if it's known to be sound, or has been set aside.
@@ -65,8 +84,18 @@ pub fn save(ours: Record, jumble: Slab) {
     last load(ours.number) returned found
       and (found is :nothing
         or (found is :intact(theirs) and theirs.fits(jumble))
-        or set_aside(file_name(ours.number)) returned _)
+        or is_set_aside(ours.number))
   }
+
+  // So has a sound record that this game couldn't bring back.
+  claim before write(written) {
+    if missed is some(it) and last load(ours.number) returned :intact(theirs) {
+      written == theirs or it.own == some(theirs.trails) or is_set_aside(ours.number)
+    }
+  }
+
+  // What was missed is watched for until something has been set aside.
+  claim if succeeds and missed is not none and result is none { is_set_aside(ours.number) }
 
   // Our trails are written whole, unless those that are there are from a later change.
   claim before write(written) {
@@ -85,19 +114,31 @@ pub fn save(ours: Record, jumble: Slab) {
 
   _turn = take_turn()
   name = file_name(ours.number)
-  var next = ours
+  var next = ours, is_still_missed = missed is not none
   match load(ours.number) {
     :nothing => {}
     :intact(theirs) => {
-      if theirs.tracing_on(jumble) is none { set_aside(name) }
       next = record.merged(ours, theirs, jumble, Clock.now())
+      was_missed = missed is some(it) and it.own != some(theirs.trails)
+      if (was_missed and next != theirs) or theirs.tracing_on(jumble) is none {
+        copy_aside(name)
+        is_still_missed = false
+      }
     }
-    :damaged => set_aside(name)
+    :damaged => {
+      set_aside(name)
+      is_still_missed = false
+    }
     // It may well be whole, and readable again later.
     :unreadable => fail Unreadable {}
   }
 
   write(next)
+  if is_still_missed { Missed { own: ours.trails } } else { none }
+}
+
+spec fn is_set_aside(number: SlabNumber) -> Bool {
+  set_aside(file_name(number)) returned _ or copy_aside(file_name(number)) returned _
 }
 
 fn write(kept: Record) {
@@ -126,10 +167,26 @@ pub fn save_bookmark(ours: Bookmark) {
   io.save("{folder()}/{bookmark_name}", ours.encode())
 }
 
+fn aside_name(name: Str, count: Int) -> Text { "{name}.damaged-{count}" }
+
 // Gives a file the first name that's free of NAME.damaged-1, NAME.damaged-2 and so on.
 fn set_aside(name: Str) {
   home = folder()
   var count = 1
-  while io.exists("{home}/{name}.damaged-{count}") { count += 1 }
-  io.rename_new("{home}/{name}", "{home}/{name}.damaged-{count}")
+  while io.exists("{home}/{aside_name(name, count)}") { count += 1 }
+  io.rename_new("{home}/{name}", "{home}/{aside_name(name, count)}")
+}
+
+// Sets a copy aside, so that the file and its star are still in place if the save gets no further.
+// The next try then finds that copy, and makes no other.
+fn copy_aside(name: Str) {
+  home = folder()
+  var count = 1
+  while io.exists("{home}/{aside_name(name, count)}") {
+    is_copied = (contents(aside_name(name, count)) == contents(name)) catch _ { false }
+    if is_copied { return io.sync(home) }
+    count += 1
+  }
+
+  file_details.copy_new("{home}/{name}", "{home}/{aside_name(name, count)}")
 }
