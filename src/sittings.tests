@@ -303,3 +303,32 @@ test "a file that comes back in place of a broken link is set aside, and its sta
     expect kept_files().values().has(explanation)
   })
 }
+
+test "a window that has passed a slab comes back to another's work on it" with scenarios {
+  on_new_machine(() => {
+    game = start("2")
+    expect shows(game, "p", "No. 1") and shows(game, "n", "No. 2")
+    lay_tallneck()
+    expect shelf_lines(press(game, "l")) == ["The shelf: 0 stars", "Slab 1 11/30", "▶ Slab 2 0/37"]
+    expect shows(game, "\x1b", "No. 2") and cards(press(game, "p")).has("Tallneck 11/12")
+    expect message(press(game, "u")) == "There's nothing to undo."
+    _ = press(game, links(1, [(10, 1)]))
+    quit(game)
+    expect kept_cards() == ["Dasher 1/8", "Hornface 0/10", "Tallneck 11/12"]
+  })
+}
+
+test "a slab is as it was left, until another window explains it" with scenarios {
+  on_new_machine(() => {
+    game = start("1")
+    hinted = press(game, " {links(1, [(10, 1)])}h")
+    expect message(hinted).contains("could come next for Dasher") and shows(game, "n", "No. 2")
+    expect press(game, "p").runs() == hinted.runs() and shows(game, "n", "No. 2")
+
+    other = start("1")
+    expect shows(other, "c?{explain_first_slab}", "The slab is explained!")
+    quit(other)
+    dancing = press(game, "p").text()
+    expect dancing.contains("The slab is explained!") and not dancing.contains("u back")
+  })
+}
