@@ -1,7 +1,9 @@
 # Notes
 
 ## Open questions about the spec
-None.
+- **Should an unsaved change hide another window's later work?** The ticket has such a slab come back
+  as it was left, so it does. If its save then works, it gives way to the later change. The slab is
+  open by then, and still shows its own trails, so one more change replaces the other window's.
 
 ## Rules that must always hold
 1. No print is ever in two trails, or twice in one.
@@ -26,6 +28,8 @@ None.
 15. `f` goes by the trail as it's drawn, and never by the answer.
 16. One `u` takes back all that one `f` linked. An `f` that links nothing adds nothing to undo.
 17. Trails that the game couldn't bring back are never overwritten without being set aside.
+18. A slab that I open or come back to never shows older trails than the sound ones kept for it, unless
+    I have an unsaved change to it.
 
 ## Other rules that a player would notice
 - Each animal crosses the whole slab before the next one arrives.
@@ -58,7 +62,10 @@ None.
   any. Its message stays until the next action. If it explains the slab, the dance begins instead.
 - Cutting a trail at its first print frees just that print.
 - Each slab keeps its trails, its order of arrival and its ★ between sittings. Undo, hints, the cursor
-  and the chosen animal last until the player quits.
+  and the chosen animal last until the player quits. The last two stay even if the slab comes back
+  with another window's trails.
+- If the player comes back to a slab whose file is now missing, damaged or unreadable, it's as it was
+  left, with no message. In the last two cases, any other trails that turn up there are set aside.
 - A change is saved within a second, and before the game ends. Killing the game damages nothing, and
   only looking at a slab changes nothing that's kept of it.
 - With no number, the game opens the slab that was opened last in any window, or slab 1 if that isn't
@@ -66,8 +73,9 @@ None.
   ★. It stays shut if it would hide the message that slab 1 couldn't be brought back.
 - `c` frees every print, puts the animals in their first order and chooses the first. One `u` takes
   it back. In the dance, `u` is offered, and acts, only if there's something to undo.
-- The shelf lists the open slab, and each that has a linked print or a ★. A slab that this game has
-  opened is listed as it stands here. One whose file can't be read isn't listed until it's opened.
+- The shelf lists the open slab, and each that has a linked print or a ★. One whose file is damaged
+  or can't be read isn't listed until it's opened. Enter on the open slab's row counts as coming back
+  to it, and Esc doesn't.
 - On the shelf, choosing stops at the first and last rows. Typed digits are dropped when a row is
   chosen or the number is refused.
 - If a save fails, play goes on, the screen says "not saved", and all that's unsaved is tried again at

@@ -2,7 +2,7 @@
 // still to be saved of them.
 import ./game { Action, Game }
 import ./quarry { SlabNumber }
-import ./record { Bookmark, Record }
+import ./record { Bookmark, Found, Record }
 import ./shelf { Shelf }
 import ./slab { Slab }
 import ./store { Missed }
@@ -19,23 +19,40 @@ pub type App {
   // Only a slab that has been changed is saved, since another window may be playing the others.
   unsaved: Map<SlabNumber, Frozen<Change>> = Map(),
   unsaved_bookmark: Bookmark? = none,
-  // The slabs that couldn't be brought back, until what was kept for them has been set aside.
+  // The slabs that couldn't be brought back, until what was kept for them is shown or set aside.
   missed: Map<SlabNumber, Missed> = Map(),
 }
 
 // The guide opens only for someone who shows no sign of having played before.
 pub fn App.new(number: SlabNumber) -> App {
-  var missed = Map<SlabNumber, Missed>()
-  first = load(number, edit missed)
+  found = store.load(number)
+  first = Game.new(number, found)
   is_guide_open =
     number == 1 and first.loss is none and not store.load_all().any(kept => kept.has_progress())
-  App { game: first, is_guide_open, missed }
+  var app = App { game: first, is_guide_open }
+  app.take_in(found)
+  app
 }
 
-fn load(number: SlabNumber, edit missed: Map<SlabNumber, Missed>) -> Game {
-  opened = Game.new(number, store.load(number))
-  if opened.loss is not none { missed[number] = Missed {} }
-  opened
+// Squares the slab that has just been opened with what was found in its file.
+fn App.take_in(edit self, found: Found) {
+  // Sound trails are the ones that are shown, and any others are marked to be set aside.
+  claim if not @unsaved.has(@game.number) {
+    if found is :intact(kept) and kept.fits(@game.tracing.slab) {
+      @game.tracing.trails == kept.trails
+    } else {
+      found is :nothing or @missed.has(@game.number)
+    }
+  }
+
+  (number, shown) = (@game.number, @game.tracing.trails)
+  if found is :intact(kept) { @game.catch_up(kept, @unsaved.has(number)) }
+  is_sound = found is :intact(kept) and kept.tracing_on(@game.tracing.slab) is not none
+  if @game.tracing.trails != shown {
+    _ = @missed.swap_remove(number)
+  } else if not (is_sound or found is :nothing or @unsaved.has(number) or @missed.has(number)) {
+    @missed[number] = if @game.loss is none { Missed { own: shown } } else { Missed {} }
+  }
 }
 
 // Saves at once if the action changes the trails or their order.
@@ -57,26 +74,33 @@ pub fn App.turn_to(edit self, offset: Int) {
 
 // The slab that's left is kept as it is.
 pub fn App.open(edit self, number: SlabNumber) {
+  found = store.load(number)
   if number != @game.number {
     next: Game = if @visited.swap_remove(number) is some(kept) {
       kept
     } else {
-      load(number, edit @missed)
+      Game.new(number, found)
     }
 
     left = replace(edit @game, next)
     @visited[left.number] = Frozen.of(left)
   }
 
+  @take_in(found)
   @shelf = none
   @mark_opened()
 }
 
-// A slab that has been opened in this sitting is listed as it stands here, saved or not.
+// Each slab is listed as it would open.
 pub fn App.show_shelf(edit self) {
-  now = Clock.now()
-  others = store.load_all() + @visited.map((_, kept) => kept.to_record(now))
-  @shelf = Shelf.new(others, @game.to_record(now))
+  records = Map.of(store.load_all(), kept => (kept.number, kept))
+  others = records.values() + @visited.map((_, left) => @as_reopened(left, records))
+  @shelf = Shelf.new(others, @as_reopened(@game, records))
+}
+
+fn App.as_reopened(self, take left: Game, records: Map<SlabNumber, Record>) -> Record {
+  if records.get(left.number) is some(kept) { left.catch_up(kept, @unsaved.has(left.number)) }
+  left.to_record(Clock.now())
 }
 
 // Makes this slab the one that the next sitting opens.

@@ -123,3 +123,14 @@ test "a file that couldn't be read as its slab opened is set aside, even if it c
   app.act(:arrive_later(1))
   expect app.is_saved() and Fs.files.get("state/footprints/slab-1.damaged-1") == kept
 }
+
+test "a slab that opens with another window's order keeps its cursor and its chosen animal" {
+  var first = App.new(1), second = App.new(1)
+  first.act(:move(:south))
+  left = first.game
+  first.turn_to(1)
+  second.act(:arrive_later(1))
+  first.turn_to(-1)
+  expect first.game.tracing == second.game.tracing
+  expect first.game.cursor == left.cursor and first.game.trail() == left.trail()
+}

@@ -86,6 +86,24 @@ pub fn Game.new(number: SlabNumber, found: Found) -> Game {
   }
 }
 
+// Takes up what's now kept for this slab, which another window may have changed. `is_unsaved` says
+// that this game has a change of its own still to save.
+pub fn Game.catch_up(edit self, kept: Record, is_unsaved: Bool) {
+  claim @number == old @number and @has_star == (old @has_star or kept.has_star)
+  claim if not is_unsaved and kept.fits(@tracing.slab) and kept.trails != (old @tracing).trails {
+    @tracing.trails == kept.trails and @hint is none and not @can_undo()
+  } else {
+    self == Game { ..old self, has_star: @has_star }
+  }
+
+  if kept.has_star { @has_star = true }
+  if is_unsaved or kept.trails == @tracing.trails { return }
+  restored = kept.tracing_on(@tracing.slab) else return
+  selected = kept.trails.find_where(trail => trail.animal == @trail().animal)
+    else panic("both have the slab's animals")
+  self = Game { number: @number, tracing: restored, has_star: @has_star, cursor: @cursor, selected }
+}
+
 pub fn Game.to_record(self, changed_at: Moment) -> Record {
   claim result.number == @number and result.trails == @tracing.trails
   claim result.has_star == @has_star and result.fits(@tracing.slab)

@@ -92,7 +92,7 @@ test "trails that a slab opened without are reported, and then shown or set asid
     if app.game.tracing.trails == kept.trails { was_shown = true }
   }
 
-  expect was_shown or Fs.files.count((_, saved) => saved == kept.encode()) == 1
+  expect Fs.files.count((_, saved) => saved == kept.encode()) == if was_shown { 0 } else { 1 }
   later = App.new(1).game
   expect app.is_saved() and later.tracing == app.game.tracing and later.has_star
 }
