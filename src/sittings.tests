@@ -332,3 +332,21 @@ test "a slab is as it was left, until another window explains it" with scenarios
     expect dancing.contains("The slab is explained!") and not dancing.contains("u back")
   })
 }
+
+test "c says that u takes it back, and q asks until the next action" with scenarios {
+  on_new_machine(() => {
+    lay_tallneck()
+    game = start("")
+    said = "The slab was started over. Until you quit, u takes that back."
+    expect message(press(game, "cc")) == said
+    question = message(press(game, "q"))
+    expect question.starts_with("Quit? This slab was started over")
+      and not question.contains("save")
+    expect message(press(game, "n")) == said and cards(press(game, "u")).has("Tallneck 11/12")
+    quit(game)
+
+    untouched = start("2")
+    expect not shows(untouched, "c", "started over")
+    quit(untouched)
+  })
+}
