@@ -361,3 +361,40 @@ test "f does nothing in the dance or on the shelf" {
   before = player.app
   expect player.press("f").runs() == shown.runs() and player.app == before
 }
+
+test "q quits unasked just when nothing would be lost, and otherwise says what" (
+  choices: List<u8>,
+  can_save: Bool,
+) {
+  var player = if can_save { Player.new(1) } else { Player.with_full_disk(1) }
+  var wiped = Set<Int>()
+  keys = ["c", "c", "c", " ", " ", "]", "n", "p", "s", "\t", "b", "f", "x", "t", "\x7f", "h", "u"]
+  for key in [" "] + choices.map(choice => keys[choice % keys.size]) {
+    before = player.app.game
+    said = message(player.press(key))
+    if key == "c" and player.app.game.tracing != before.tracing { wiped.add(before.number) }
+    if key is not "c" | "n" | "p" { _ = wiped.swap_remove(before.number) }
+    is_wiped = wiped.has(player.app.game.number)
+    expect said.contains("started over") == is_wiped
+
+    for page in ["", "l", "?"] {
+      var disk = FakeDisk.new()
+      disk.free_bytes = player.disk.free_bytes
+      var leaving = Player { app: player.app, session: ui.Session.new((80, 24)), disk }
+      question = message(leaving.press("{page}q"))
+      expect leaving.session.has_quit() == (can_save and not is_wiped)
+      expect question.contains("started over") == is_wiped
+      expect question.contains("couldn't be saved") == not can_save
+    }
+  }
+}
+
+test "q says why it asks after c, even on a screen that's too small" {
+  var player = Player.new(1)
+  _ = player.solve()
+  expect message(player.press("c")).contains("started over")
+  player.session.resize((40, 10))
+  expect player.press("q").text().contains("started over") and not player.session.has_quit()
+  _ = player.press("y")
+  expect player.session.has_quit()
+}
