@@ -73,14 +73,17 @@
   ★. It stays shut if it would hide the message that slab 1 couldn't be brought back.
 - `c` frees every print, puts the animals in their first order and chooses the first. One `u` takes
   it back. In the dance, `u` is offered, and acts, only if there's something to undo.
+- A `c` that only chooses the first animal counts as changing nothing. The message after any other `c`
+  ends when the cursor moves, but outlasts a look at the guide, the shelf or another slab. `q` asks
+  about it only while that slab is the open one, and Ctrl-C never asks.
 - The shelf lists the open slab, and each that has a linked print or a ★. One whose file is damaged
   or can't be read isn't listed until it's opened. Enter on the open slab's row counts as coming back
   to it, and Esc doesn't.
 - On the shelf, choosing stops at the first and last rows. Typed digits are dropped when a row is
   chosen or the number is refused.
 - If a save fails, play goes on, the screen says "not saved", and all that's unsaved is tried again at
-  each change and at quitting. Just then, `q` asks first and the parting line is printed, even on
-  slab 1. Failing to note which slab is open counts too.
+  each change and at quitting. If that fails, `q` asks first. Just then the parting line is printed,
+  even on slab 1. Failing to note which slab is open counts too.
 - A slab whose file is damaged, doesn't fit it or can't be read opens fresh, and says so until the
   first action. While a file can't be read, its slab isn't saved. The first save that would replace
   what this window didn't write sets that aside, even if it's sound by then, or is another window's.

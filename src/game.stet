@@ -36,6 +36,8 @@ pub type Game {
   pub readonly refusal: Refusal? = none,
   // What came of following a gait, if that was the last action.
   pub readonly followed: following.Outcome? = none,
+  // Whether starting over has changed the trails or their order, with no other action since.
+  pub readonly is_started_over: Bool = false,
   // A hint stays while the cursor moves, so that the player can look around.
   pub readonly hint: Hint? = none,
   // How long the dance has been going. It only counts while the slab is explained.
@@ -49,6 +51,8 @@ pub type Game {
   claim every earlier in @past {
     earlier.tracing.slab == @tracing.slab and earlier.selected < earlier.tracing.trails.size
   }
+  // Starting over can be taken back for as long as the game says so.
+  claim if @is_started_over { @past.size > 0 }
   // Nothing takes a star away.
   claim every method {
     if old @has_star { @has_star }
@@ -164,6 +168,8 @@ pub fn Game.act(edit self, action: Action) {
   }
 
   claim if action is :undo and (old @past).last() is some(earlier) { @tracing == earlier.tracing }
+  claim @is_started_over
+    == (action is :start_over and (@tracing != old @tracing or old @is_started_over))
 
   before = Snapshot { tracing: @tracing, selected: @selected }
   @refusal = none
@@ -171,13 +177,16 @@ pub fn Game.act(edit self, action: Action) {
   @loss = none
   @dance_ticks = 0
   if action is not :move(_) { @hint = none }
+  if action is not :start_over { @is_started_over = false }
   @apply(action) catch refusal { @refusal = refusal }
   if action is not :undo and @tracing != before.tracing { @past.push(Frozen.of(before)) }
+  if action is :start_over and @tracing != before.tracing { @is_started_over = true }
   if @tracing.is_explained() { @has_star = true }
 }
 
 fn Game.apply(edit self, action: Action) {
   proved require action is :move(_) or @hint is none
+  proved require action is :start_over or not @is_started_over
 
   match action {
     :move(heading) => @cursor = @cursor.moved(@tracing.slab, heading)
@@ -276,7 +285,7 @@ fn Game.start_over(edit self) {
 }
 
 fn Game.undo(edit self) {
-  proved require @hint is none
+  proved require @hint is none and not @is_started_over
 
   last = @past.pop() else fail Refusal.nothing_to_undo
   @tracing = last.tracing

@@ -53,7 +53,11 @@ fn respond(edit app: App, has_room: Bool) {
 
 fn ask_to_quit(edit app: App) {
   app.save()
-  if app.is_saved() { ui.quit() } else { app.is_confirming_quit = true }
+  if app.is_saved() and not app.game.is_started_over {
+    ui.quit()
+  } else {
+    app.is_confirming_quit = true
+  }
 }
 
 fn read_keys(edit app: App) {
@@ -129,6 +133,10 @@ fn draw(edit frame: Frame, app: App) {
       palette.plain,
     )
     if not app.is_saved() { frame.put(0, 2, wording.not_saved, palette.warning) }
+    if game.is_started_over {
+      frame.put(0, 3, wording.started_over_briefly, palette.warning)
+    }
+
     return
   }
 
@@ -151,7 +159,8 @@ fn draw(edit frame: Frame, app: App) {
 
   if app.is_confirming_quit {
     clear(edit frame, at.message_top())
-    draw_message(edit frame, at, wording.quit_question, palette.warning)
+    question = wording.quit_question(app.is_saved(), game.is_started_over)
+    draw_message(edit frame, at, question, palette.warning)
     draw_keys(edit frame, at, [("y", "quit"), ("any other key", "stay")])
   }
 }
@@ -190,6 +199,8 @@ fn draw_puzzle(edit frame: Frame, at: Layout, game: Game) {
   field_notes.draw(edit frame, at, game.tracing.trails, game.selected)
   if game.loss is some(reason) {
     draw_message(edit frame, at, wording.loss(reason), palette.warning)
+  } else if game.is_started_over {
+    draw_message(edit frame, at, wording.started_over, palette.warning)
   } else if game.refusal is some(reason) {
     draw_message(edit frame, at, wording.refusal(reason), palette.warning)
   } else if game.followed is some(outcome) {

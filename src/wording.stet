@@ -76,7 +76,20 @@ pub fn typed_number(digits: Str) -> Text {
 
 pub const not_saved = "not saved"
 
-pub const quit_question = "Quit? What couldn't be saved will be lost."
+pub const started_over = "The slab was started over. Until you quit, u takes that back."
+
+// This is for a screen that's too small for the whole question.
+pub const started_over_briefly = "The slab was started over."
+
+pub fn quit_question(is_saved: Bool, is_started_over: Bool) -> Text {
+  var question = "Quit?"
+  if is_started_over {
+    question.add(" This slab was started over, and u can't take that back once you quit.")
+  }
+
+  if not is_saved { question.add(" What couldn't be saved will be lost.") }
+  question
+}
 
 pub const not_explained = "Every print is in a trail, but the slab isn't explained yet. Is the order of arrival right? Press h for a hint."
 
