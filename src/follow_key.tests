@@ -1,28 +1,7 @@
 // Follows gaits with f on real slabs, by keys, and reads the screen.
 import extra/tui { Frame }
-import ./player { Player, message }
+import ./player { Place, Player, link, message, place_of }
 import ./screen { Screen, shelf_lines }
-import ./slab { Print, Species }
-
-// A column and a row, with (1, 1) at the top left.
-type Place = at(Int, Int) | top(Int, Int) | beneath(Int, Int)
-
-fn place_of(player: Player, print: Print) -> Place {
-  (column, row) = (print.spot.column + 1, print.spot.row + 1)
-  if print.is_on_top { return :top(column, row) }
-  if player.app.game.tracing.slab.is_stacked(print.spot) { return :beneath(column, row) }
-  :at(column, row)
-}
-
-fn link(edit player: Player, species: Species, places: [Place]) {
-  player.choose(species)
-  prints = player.app.game.tracing.slab.prints
-  for place in places {
-    print = prints.first_where(it => place_of(player, it) == place) else panic("no print is there")
-    _ = player.go_to(print)
-    _ = player.press(" ")
-  }
-}
 
 fn trail(player: Player) -> List<Place> {
   player.app.game.trail().prints.map(print => place_of(player, print))

@@ -112,6 +112,26 @@ pub fn Player.watch(edit self, ticks: Int) -> Frame {
   @press("")
 }
 
+// A column and a row, with (1, 1) at the top left.
+pub type Place = at(Int, Int) | top(Int, Int) | beneath(Int, Int)
+
+pub fn place_of(player: Player, print: slab.Print) -> Place {
+  (column, row) = (print.spot.column + 1, print.spot.row + 1)
+  if print.is_on_top { return :top(column, row) }
+  if player.app.game.tracing.slab.is_stacked(print.spot) { return :beneath(column, row) }
+  :at(column, row)
+}
+
+pub fn link(edit player: Player, species: slab.Species, places: [Place]) {
+  player.choose(species)
+  prints = player.app.game.tracing.slab.prints
+  for place in places {
+    print = prints.first_where(it => place_of(player, it) == place) else panic("no print is there")
+    _ = player.go_to(print)
+    _ = player.press(" ")
+  }
+}
+
 pub fn message(frame: Frame) -> Text {
   frame.text().lines()[21..23].map(line => line.trim()).join(" ").trim()
 }

@@ -2,7 +2,7 @@ import random
 import system { FakeDisk }
 import ./dance
 import ./game { Action }
-import ./player { Player, message }
+import ./player { Player, link, message }
 import ./quarry { SlabNumber }
 import ./screen { Screen }
 import ./slab
@@ -397,4 +397,19 @@ test "q says why it asks after c, even on a screen that's too small" {
   expect player.press("q").text().contains("started over") and not player.session.has_quit()
   _ = player.press("y")
   expect player.session.has_quit()
+}
+
+test "a hint goes round a circle of five animals, and shows its last word" {
+  var player = Player.new(38)
+  link(edit player, :tallneck, [:beneath(3, 5), :at(4, 5), :top(4, 3)])
+  link(edit player, :mudpup, [:beneath(4, 3), :top(5, 2)])
+  link(edit player, :waddler, [:beneath(5, 2), :top(2, 2)])
+  link(edit player, :sailback, [:top(8, 6), :at(7, 6), :at(6, 5), :at(3, 2), :beneath(2, 2)])
+  link(edit player, :hornface, [:top(3, 5), :at(4, 4), :at(6, 6), :beneath(8, 6)])
+  hint = message(player.press("h"))
+  for trail in player.app.game.tracing.trails {
+    expect hint.contains("treads on {wording.name(trail)}")
+  }
+
+  expect hint.ends_with("none can be first.")
 }
