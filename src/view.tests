@@ -146,6 +146,7 @@ test "any keys can be pressed, and the hints always fit their rows" (
   ]
   for _ in 0..60 {
     _ = player.press(keys[rng.below(keys.size)])
+    expect tui.wrap([tui.Run { text: wording.cursor(player.app.game) }], 78).size <= 2
     if player.app.game.hint is some(hint) {
       expect tui.wrap([tui.Run { text: wording.hint(player.app.game, hint) }], 78).size <= 2
     }

@@ -1,4 +1,5 @@
 import extra/tui
+import ./order { Misplaced }
 import ./samples { crossroads, step }
 import ./screen
 import ./slab { Animal, Species }
@@ -76,4 +77,90 @@ test "a trail that's too long to follow is told by how much" {
   trail.animal.print_count = 4
   expect followed(trail, Outcome { linked_count: 0, stop: :too_long })
     == "Tallneck's trail has all its prints, and 2 too many."
+}
+
+// At 80 by 24, a message has two rows of 78 columns. Where it wraps depends on each word, so the
+// longest wording needn't be the one that overflows.
+fn check_fits(text: Str) { expect tui.wrap([tui.Run { text }], 78).size <= 2 }
+
+fn bare_trail(species: Species) -> Trail {
+  Trail { animal: Animal { species, gait: [none, none], print_count: 7 } }
+}
+
+// Tries every circle that begins with these places, of up to a slab's five animals.
+fn check_circles(places: [Size]) {
+  trails = Species.all.map(bare_trail)
+  if places.size >= 2 {
+    check_fits(objection_words(:circle(places + [places[0]]), trails, 0, crossroads()[0].prints[0]))
+  }
+
+  for next in 0..trails.size {
+    if places.size < 5 and not places.has(next) { check_circles(places + [next]) }
+  }
+}
+
+test "every circle of any animals fits" { check_circles([]) }
+
+test "any conflict fits, with or without its mark" (conflict: Conflict, print: Print) {
+  for species in Species.all {
+    text = objection_words(:in_trail(conflict), [bare_trail(species)], 0, print)
+    check_fits(text)
+    check_fits(at_the_mark(text))
+  }
+}
+
+test "a broken repeat fits, whichever two steps it spells out" {
+  steps = List.filled_by(24, at => step(at / 3 - 3, at % 3 + 1))
+  trail = bare_trail(each(Species.all))
+  for taken in steps {
+    for earlier in steps {
+      objection = Objection.in_trail(:breaks_repeat(taken, earlier))
+      text = objection_words(objection, [trail], 0, crossroads()[0].prints[0])
+      check_fits(text)
+      check_fits(at_the_mark(text))
+    }
+  }
+}
+
+// Slab 38 has a name of each length, and all three of the longest.
+test "every other hint fits, whichever animals and counts it has" {
+  var game = Game.new(38, :nothing)
+  game.act(:select_later(each(0..5)))
+  game.act(:move(:south))
+  prints = game.tracing.slab.prints
+  for given in [Hint.not_begun, :finished, :too_long(game.selected)] {
+    check_fits(hint(game, given))
+  }
+
+  for later in 0..5 {
+    for top in prints {
+      check_fits(hint(game, :misplaced(Misplaced { earlier: game.selected, later, top })))
+    }
+  }
+
+  out = RuledOut { print: prints[0], objection: :in_trail(:no_step) }
+  for count in 0..=prints.size { check_fits(hint(game, :next_print(List.filled(count, out)))) }
+}
+
+test "any message that isn't a hint fits" (
+  reason: Refusal,
+  stop: following.Stop,
+  linked_count: u8,
+  digit_count: u8,
+) {
+  check_fits(refusal(reason))
+  check_fits(typed_number("9".repeat(digit_count)))
+  for species in Species.all {
+    check_fits(followed(bare_trail(species), Outcome { linked_count, stop }))
+  }
+
+  for why in Loss.all { check_fits(loss(why)) }
+  for figure in Figure.all { check_fits(caption(figure)) }
+  for is_saved in [true, false] {
+    for is_started_over in [true, false] { check_fits(quit_question(is_saved, is_started_over)) }
+  }
+
+  check_fits(no_such_slab)
+  check_fits(not_explained)
+  check_fits(started_over)
 }
