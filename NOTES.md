@@ -30,6 +30,7 @@
 17. Trails that the game couldn't bring back are never overwritten without being set aside.
 18. A slab that I open or come back to never shows older trails than the sound ones kept for it, unless
     I have an unsaved change to it.
+19. Every message shows whole at 80 by 24.
 
 ## Other rules that a player would notice
 - Each animal crosses the whole slab before the next one arrives.

@@ -187,8 +187,7 @@ test "a hint on a circle names its animals, and goes to the first one's print on
   for print in [truth[0].prints[0], truth[1].prints[1]] { game.act_on(print, :link(:last)) }
   game.act(:select_later(1))
   for print in [truth[1].prints[0], truth[0].prints[1]] { game.act_on(print, :link(:last)) }
-  expect game.ask()
-    == "Order: Dasher treads on Waddler, who treads on Dasher, so none can be first."
+  expect game.ask() == "Order: Dasher treads on Waddler, who treads on Dasher; none can be first."
   expect game.print_at_cursor() == truth[1].prints[1]
 }
 

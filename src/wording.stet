@@ -171,7 +171,7 @@ fn conflict_words(conflict: Conflict, trail: Trail, print: Print) -> Text {
 
 fn circle_words(trails: [Trail], places: [Size]) -> Text {
   names = places.map(place => name(trails[place]))
-  "{names[0]} treads on {names[1..].join(", who treads on ")}, so none can be first."
+  "{names[0]} treads on {names[1..].join(", who treads on ")}; none can be first."
 }
 
 pub fn hint(game: Game, given: Hint) -> Text {

@@ -23,7 +23,7 @@ test "every objection names its conflict: foot, stride or order" {
   expect words(:in_trail(:over_own_print))
     == "Order: this print lies on top of one that Mudpup made later."
   expect words(:circle([1, 0, 2, 1]))
-    == "Order: Mudpup treads on Dasher, who treads on Tallneck, who treads on Mudpup, so none can be first."
+    == "Order: Mudpup treads on Dasher, who treads on Tallneck, who treads on Mudpup; none can be first."
 }
 
 test "the longest objections fit in the two rows for messages" {
