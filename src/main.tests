@@ -130,7 +130,7 @@ fn drawn_with(key: Str) -> List<u8> {
   Stdout.out
 }
 
-// The forms are those of terminfo's xterm, vt100 and linux.
+// The forms are those of terminfo's xterm, vt100 and linux, and tmux's for the keypad's Enter.
 test "a key does the same, in whichever form the terminal sends it" {
   run_as_written()
   (usual, other) = each(
@@ -139,6 +139,7 @@ test "a key does the same, in whichever form the terminal sends it" {
     ("\x1b[C", "\x1bOC"),
     ("\x1b[D", "\x1bOD"),
     ("\r", "\x1bOM"),
+    ("\r", "\n"),
     ("\x7f", "\x08"),
     ("\x1b[Z", "\x1b\t"),
   )

@@ -350,3 +350,13 @@ test "c says that u takes it back, and q asks until the next action" with scenar
     quit(untouched)
   })
 }
+
+test "a line feed is Enter, unless it follows a carriage return" with scenarios {
+  enter = each("\n", "\r\n")
+  on_new_machine(() => {
+    opened = press(start("5"), "l24{enter}")
+    expect opened.text().contains("No. 24")
+      and cards(opened).count(card => card.contains(" 0/")) == 5
+    expect cards(press(start("1"), " {links(1, [(10, 1)]).trim_end()}\n")).has("Dasher 1/8")
+  })
+}
