@@ -414,3 +414,15 @@ test "a hint goes round a circle of five animals, and shows its last word" {
 
   expect hint.ends_with("none can be first.")
 }
+
+test "on every page, Enter acts once, whether it's CR, LF or CR LF" (choices: List<(u8, Bool)>) {
+  var usual = Player.with_full_disk(1), other = Player.with_full_disk(1)
+  keys = ["\r", "\r", "\r", "\r", "\x7f", "l", "2", "?", "q", "?q", "z", "\x1b"]
+  _ = (usual.press("]"), other.press("]"))
+  for (choice, has_return) in choices {
+    key = keys[choice % keys.size]
+    if key != "\r" or has_return { _ = other.press(key) }
+    if key == "\r" { _ = other.press("\n") }
+    expect other.press("").text() == usual.press(key).text()
+  }
+}
