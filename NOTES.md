@@ -95,5 +95,6 @@
 - The dance repeats until the player leaves it: arrivals one by one, all together, and a bow. Its
   arrivals overlap, two dancers may share a spot, and when they all set off together, a print on top
   is often stepped on before the one beneath.
+- A line feed is Enter, unless the key before it was a carriage return, however long before.
 - While the terminal is too small, the game waits and takes no key but those for quitting.
 - The slab is drawn larger from 104 by 33 on. A terminal with only 16 colors gets none.

@@ -1,4 +1,5 @@
 // What the screen shows, and what each key does.
+import bytes { Bytes }
 import extra/term_ui as ui
 import extra/tui { Frame, Style }
 import ./app { App }
@@ -15,6 +16,7 @@ import ./stage
 import ./wording
 
 pub fn show(edit app: App) {
+  drop_line_feed_after_return()
   ui.with_size((columns, rows) => {
     respond(edit app, has_room: Layout.fit(columns, rows) is not none)
     ui.canvas((edit frame) => draw(edit frame, app))
@@ -67,7 +69,7 @@ fn read_keys(edit app: App) {
   if ui.is_pressed(:right) or is_typed('d') { app.act(:move(:east)) }
   if ui.is_pressed(:tab) { app.act(:select_later(1)) }
   if is_shift_tab_pressed() { app.act(:select_later(-1)) }
-  if is_typed(' ') or ui.is_pressed(:enter) { app.act(:link(:last)) }
+  if is_typed(' ') or is_enter_pressed() { app.act(:link(:last)) }
   if is_typed('b') { app.act(:link(:first)) }
   if is_typed('f') { app.act(:follow) }
   if is_backspace_pressed() { app.act(:unlink_last) }
@@ -94,11 +96,38 @@ fn read_shelf_keys(edit app: App) {
   }
 
   if is_backspace_pressed() { listed.erase_digit() }
-  if ui.is_pressed(:enter) and listed.submit() is some(number) { app.open(number) }
+  if is_enter_pressed() and listed.submit() is some(number) { app.open(number) }
   if ui.is_pressed(:escape) or is_typed('l') { app.shelf = none }
 }
 
 fn is_typed(key: Char) -> Bool { ui.is_pressed(:char(key)) }
+
+// Ctrl-J is a line feed, which tmux sends for the keypad's Enter.
+fn is_enter_pressed() -> Bool {
+  ui.is_pressed(:enter) or ui.is_pressed(:char('j'), mods: :ctrl)
+}
+
+type LastKey { is_return: Bool = false }
+
+LastKey is Bytes
+
+// Some terminals send both for one Enter.
+fn drop_line_feed_after_return() {
+  ui.with_state(
+    "keys",
+    "last",
+    LastKey {},
+    bytes.try_decode<LastKey>,
+    bytes.encode_to<LastKey>,
+    (edit last) => {
+      ui.intercept_keys(event => {
+        is_dropped = last.is_return and event is :key(:char('j'), :ctrl)
+        last.is_return = event is :key(:enter, _)
+        is_dropped
+      })
+    },
+  )
+}
 
 // Some terminals send Ctrl-H for this.
 fn is_backspace_pressed() -> Bool {
