@@ -109,7 +109,7 @@ fn is_enter_pressed() -> Bool {
 
 type LastKey { is_return: Bool = false }
 
-LastKey is Bytes
+LastKey is Bytes { is_saved = false }
 
 // Some terminals send both for one Enter.
 fn drop_line_feed_after_return() {
