@@ -1,6 +1,7 @@
 // Plays the built program, PROGRAM, on a terminal of its own: the first slab, the slab that has the
-// largest number, and a shelf of a thousand.
+// largest number, links that lead nowhere, and a shelf of a thousand.
 import exec
+import file_details
 import io
 import net
 import settings
@@ -20,7 +21,7 @@ fn wait_for(terminal: net.Conn, edit screen: tui.Pane, text: Str) {
 
 // Sends each group of keys, waits for the text that goes with it, and then quits. Returns how
 // long the slowest group took. The first one's time includes starting the program.
-fn play(slab: Int, turns: [(Str, Str)]) -> Duration {
+fn play(slab: Int, turns: [(Str, Str)], quit_keys: Str = "q") -> Duration {
   program = settings.program("PROGRAM") else panic("PROGRAM isn't set")
   options = exec.Start {
     input: :terminal,
@@ -43,7 +44,7 @@ fn play(slab: Int, turns: [(Str, Str)]) -> Duration {
     since = Clock.monotonic()
   }
 
-  terminal.add("q".bytes)
+  terminal.add(quit_keys.bytes)
 
   // Read to the end, since it can't end while the terminal's buffer is full.
   while tasks.limit_waits(10s, () => terminal.next()) is not none {}
@@ -69,6 +70,15 @@ fn fill_shelf() {
   }
 }
 
+// The built program has limits on where it may look, which a fake disk doesn't.
+fn play_behind_broken_link(path: Path) {
+  io.rename(path, "away")
+  file_details.make_symlink("nowhere", path)
+  _ = play(1, [("", "couldn't be read")], quit_keys: "qy")
+  io.remove(path)
+  io.rename("away", path)
+}
+
 fn main() {
   _ = play(1, [
     ("", "Long ago"),
@@ -82,6 +92,8 @@ fn main() {
   ])
   _ = play(Int.max_value(), [("", "No. 9223372036854775807"), (" l", "Slab 9223372036854775807")])
 
+  play_behind_broken_link("state")
+  play_behind_broken_link("state/footprints")
   fill_shelf()
 
   // Slab 1 is the slowest to start at, since it looks at every slab to decide about the guide.
