@@ -363,8 +363,11 @@ test "f does nothing in the dance or on the shelf" {
   expect player.press("f").runs() == shown.runs() and player.app == before
 }
 
+// Each key is followed by three tries at quitting, so a run has to be short.
+type ShortRun = List<u8> where it.size <= 24
+
 test "q quits unasked just when nothing would be lost, and otherwise says what" (
-  choices: List<u8>,
+  choices: ShortRun,
   can_save: Bool,
 ) {
   var player = if can_save { Player.new(1) } else { Player.with_full_disk(1) }
