@@ -1,5 +1,5 @@
 // What the screen shows, and what each key does.
-import bytes { Bytes }
+import bytes
 import extra/term_ui as ui
 import extra/tui { Frame, Style }
 import ./app { App }
@@ -107,22 +107,18 @@ fn is_enter_pressed() -> Bool {
   ui.is_pressed(:enter) or ui.is_pressed(:char('j'), mods: :ctrl)
 }
 
-type LastKey { is_return: Bool = false }
-
-LastKey is Bytes { is_saved = false }
-
 // Some terminals send both for one Enter.
 fn drop_line_feed_after_return() {
   ui.with_state(
     "keys",
-    "last",
-    LastKey {},
-    bytes.try_decode<LastKey>,
-    bytes.encode_to<LastKey>,
-    (edit last) => {
+    "after return",
+    false,
+    bytes.try_decode<Bool>,
+    bytes.encode_to<Bool>,
+    (edit is_after_return) => {
       ui.intercept_keys(event => {
-        is_dropped = last.is_return and event is :key(:char('j'), :ctrl)
-        last.is_return = event is :key(:enter, _)
+        is_dropped = is_after_return and event is :key(:char('j'), :ctrl)
+        is_after_return = event is :key(:enter, _)
         is_dropped
       })
     },
