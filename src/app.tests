@@ -1,3 +1,4 @@
+import file_details
 import system { FakeDisk, FakeEnv }
 import tasks
 
@@ -122,6 +123,13 @@ test "a file that couldn't be read as its slab opened is set aside, even if it c
   Fs.denied = []
   app.act(:arrive_later(1))
   expect app.is_saved() and Fs.files.get("state/footprints/slab-1.damaged-1") == kept
+}
+
+test "a folder whose link runs into a plain file couldn't be read" {
+  Fs.write_file("state/disk", "a plain file")
+  file_details.make_symlink("disk/kept", "state/footprints")
+  app = App.new(1)
+  expect app.game.loss == :unreadable and not app.is_guide_open
 }
 
 test "a slab that opens with another window's order keeps its cursor and its chosen animal" {
