@@ -43,14 +43,45 @@ fn Level.path(self) -> Path {
   }
 }
 
+// The ways in which a link can lead nowhere.
+type DeadEnd = missing_name | missing_folder | circle | plain_file
+
+// Above the folder, the game can't tell a link into a plain file from a plain file, which README.md
+// gives as a limit.
+data BrokenLink { level: Level, end: DeadEnd }
+  where level is :folder | :file or end is not :plain_file
+
+fn BrokenLink.make(self) {
+  beside: Path = match @level {
+    :home => "beside"
+    :state => "home/beside"
+    :folder => "home/state/beside"
+    :file => "home/state/footprints/beside"
+  }
+
+  match @end {
+    :missing_name | :missing_folder => {}
+    :circle => file_details.make_symlink("beside", beside)
+    :plain_file => io.save(beside, "a plain file")
+  }
+
+  target: Path = if @end is :missing_name { "beside" } else { "beside/kept" }
+  file_details.make_symlink(target, @level.path())
+}
+
+fn BrokenLink.is_in_place(self) -> Bool {
+  _ = file_details.link_target(@level.path()) catch _ { return false }
+  true
+}
+
 // What keeps the game from slab 1's file.
-type Barrier = broken_link(Level) | no_permission
+type Barrier = broken_link(BrokenLink) | no_permission
 
 fn Barrier.raise(self) {
   match self {
-    :broken_link(level) => {
-      io.rename(level.path(), "away")
-      file_details.make_symlink("nowhere", level.path())
+    :broken_link(link) => {
+      io.rename(link.level.path(), "away")
+      link.make()
     }
     :no_permission => Fs.denied = [first_file]
   }
@@ -59,9 +90,9 @@ fn Barrier.raise(self) {
 // Does nothing if it has been lifted already.
 fn Barrier.lift(self) {
   Fs.denied = []
-  if self is :broken_link(level) and io.exists("away") {
-    io.remove_tree(level.path())
-    io.rename("away", level.path())
+  if self is :broken_link(link) and io.exists("away") {
+    io.remove_tree(link.level.path())
+    io.rename("away", link.level.path())
   }
 }
 
@@ -83,8 +114,8 @@ test "trails that a slab opened without are reported, and then shown or set asid
       :come_back => for number in [2, 1] { app.open(number) }
       :fill_disk => Fs.free_bytes = 0
       :empty_disk => Fs.free_bytes = 1_000_000
-      :remove_link => if barrier is :broken_link(level) and io.stat(level.path()) is none {
-        io.remove(level.path())
+      :remove_link => if barrier is :broken_link(link) and link.is_in_place() {
+        io.remove(link.level.path())
       }
       :lift_barrier => barrier.lift()
     }
