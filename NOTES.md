@@ -4,6 +4,9 @@
 - **Should an unsaved change hide another window's later work?** The ticket has such a slab come back
   as it was left, so it does. If its save then works, it gives way to the later change. The slab is
   open by then, and still shows its own trails, so one more change replaces the other window's.
+- **May the game look above its folder?** A link up there that runs into a plain file leads nowhere,
+  but within the limits in package.stet it looks like a plain file in the way. So it counts as
+  nothing kept, as README.md says. Every other link that leads nowhere is reported.
 
 ## Rules that must always hold
 1. No print is ever in two trails, or twice in one.

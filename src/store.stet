@@ -35,22 +35,22 @@ fn contents(name: Str) -> List<u8>? {
   if stat.kind is :file { io.read("{home}/{name}") } else { List<u8>() }
 }
 
-fn make_folder() {
-  home = folder()
-  if io.stat(home) is none { io.make_folders(home) }
-}
-
-// Whether the folder, or one above it, is a link that leads nowhere. The game may not look above
-// its folder, so it tries to make that, which fails with :missing only behind such a link.
+// Whether the folder, or one above it, is a link that leads nowhere.
 fn is_behind_broken_link() -> Bool {
-  make_folder() catch e { return e is io.Error { reason: :missing, .. } }
+  home = folder() catch NoFolder(_) { return false }
+
+  // In the other order, a folder that another game has just made could pass for such a link.
+  if io.exists(home) { return io.stat(home) is none }
+
+  // The game may not look above its folder, but making that fails with :missing only behind one.
+  io.make_folders(home) catch e { return e.reason is :missing }
   false
 }
 
 // This changes no file, so a damaged slab says so each time that it's opened, until it's saved
 // anew.
 pub fn load(number: SlabNumber) -> Found {
-  if is_behind_broken_link() { return :unreadable }
+  if (is_behind_broken_link() catch _ { true }) { return :unreadable }
   saved = contents(file_name(number)) catch _ { return :unreadable }
   record.decode(saved else return :nothing, number)
 }
@@ -67,8 +67,9 @@ const max_wait = 1s
 // Keeps other games from saving until the result is dropped. Reading needs no turn, since a file is
 // only ever replaced whole.
 fn take_turn() -> io.Lock {
-  make_folder()
-  io.lock("{folder()}/", max_wait)
+  home = folder()
+  if io.stat(home) is none { io.make_folders(home) }
+  io.lock("{home}/", max_wait)
 }
 
 // Says that a slab was opened without what was kept for it. Any trails that turn up in its file
