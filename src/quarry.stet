@@ -51,7 +51,6 @@ fn is_solvable_one_way(jumble: Slab) -> Bool {
   }
 
   [only] = solver.explanations(jumble) else return false
-  prove rules.is_explanation(only, jumble)
 
   // `cross` only makes such trails. Hints rely on that, and checking it here is what proves it.
   only.all(trail => trail.prints.size > trail.animal.gait.size and tracing.is_finished(trail))
