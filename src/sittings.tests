@@ -265,20 +265,14 @@ fn make_link(target: Path, at: Path) {
 
 test "trails on a disk that comes late are set aside, and can be brought back" with scenarios {
   on_new_machine(() => {
-    main_host().edit_disk(disk => { disk.folders["state/disk"] = true })
-    make_link("disk", "state/footprints")
-    lay_tallneck()
-    rename("state/disk", "state/away")
+    lay_tallneck_on_late_disk()
     game = start("1")
     expect shows(game, "", "couldn't be read") and not shows(game, "", "Long ago")
     rename("state/away", "state/disk")
     _ = press(game, links(1, [(10, 1), (10, 3)]))
     quit(game)
     expect kept_cards() == ["Dasher 2/8", "Hornface 0/10", "Tallneck 0/12"]
-    expect main_host()
-        .edit_disk(disk => disk.files.keys())
-        .filter(path => path.contains(".damaged"))
-      == ["state/disk/slab-1.damaged-1"]
+    expect set_aside_paths() == ["state/disk/slab-1.damaged-1"]
 
     rename("state/footprints/slab-1.damaged-1", "state/footprints/slab-1")
     expect kept_cards() == ["Dasher 0/8", "Hornface 0/10", "Tallneck 11/12"]
@@ -358,5 +352,109 @@ test "a line feed is Enter, unless it follows a carriage return" with scenarios 
     expect opened.text().contains("No. 24")
       and cards(opened).count(card => card.contains(" 0/")) == 5
     expect cards(press(start("1"), " {links(1, [(10, 1)]).trim_end()}\n")).has("Dasher 1/8")
+  })
+}
+
+test "Enter on the open slab's row takes up another window's work, and Esc doesn't" with scenarios {
+  on_new_machine(() => {
+    game = start("1")
+    _ = press(game, " ")
+    lay_tallneck()
+    expect shelf_lines(press(game, "l")) == ["The shelf: 0 stars", "▶ Slab 1 11/30"]
+    expect cards(press(game, "\x1b")).has("Tallneck 0/12")
+    shown = press(game, "l\r")
+    expect cards(shown).has("Tallneck 11/12") and shown.text().contains("▶ 1 Dasher")
+  })
+}
+
+test "a file that's damaged while its slab is left is set aside under the first free number"
+    with scenarios {
+  on_new_machine(() => {
+    game = start("1")
+    left = press(game, " {links(1, [(10, 1)])}")
+    _ = press(game, "n")
+    write_file("state/footprints/slab-1", "torn")
+    write_file("state/footprints/slab-1.damaged-1", "one")
+    write_file("state/footprints/slab-1.damaged-3", "three")
+    expect press(game, "p").runs() == left.runs()
+    expect holds("slab-1", "torn") and set_aside_paths().size == 2
+    expect holds("slab-1.damaged-1", "one") and holds("slab-1.damaged-3", "three")
+
+    _ = press(game, links(1, [(10, 3)]))
+    quit(game)
+    expect holds("slab-1.damaged-2", "torn") and set_aside_paths().size == 3
+    expect holds("slab-1.damaged-1", "one") and holds("slab-1.damaged-3", "three")
+    expect kept_cards() == ["Dasher 2/8", "Hornface 0/10", "Tallneck 0/12"]
+  })
+}
+
+fn holds(name: Str, text: Str) -> Bool { kept_files().get("state/footprints/{name}") == text.bytes }
+
+fn set_aside_paths() -> List<Text> {
+  main_host().edit_disk(disk => disk.files.keys()).filter(path => path.contains(".damaged"))
+}
+
+// Lays Tallneck in a folder that's a link, and then takes away what that leads to.
+fn lay_tallneck_on_late_disk() {
+  main_host().edit_disk(disk => { disk.folders["state/disk"] = true })
+  make_link("disk", "state/footprints")
+  lay_tallneck()
+  rename("state/disk", "state/away")
+}
+
+test "trails on a disk that comes late aren't set aside once they've been shown" with scenarios {
+  on_new_machine(() => {
+    lay_tallneck_on_late_disk()
+    game = start("1")
+    expect shows(game, "", "couldn't be read") and shows(game, "", "not saved")
+    rename("state/away", "state/disk")
+    shown = press(game, "np")
+    expect not shown.text().contains("couldn't be read") and not shown.text().contains("not saved")
+    expect cards(shown).has("Tallneck 11/12")
+
+    _ = press(game, links(1, [(10, 1)]))
+    quit(game)
+    expect set_aside_paths().is_empty()
+    expect kept_cards() == ["Dasher 1/8", "Hornface 0/10", "Tallneck 11/12"]
+  })
+}
+
+test "a message outlasts a look at the guide, the shelf and another slab" with scenarios {
+  on_new_machine(() => {
+    game = start("1")
+    _ = press(game, " {links(1, [(10, 1), (10, 3), (9, 3)])}")
+    for (key, said) in [
+      ("f", "Linked 5 prints. Dasher's trail has all its prints."),
+      ("t", "That's its own trail already."),
+      ("c", "The slab was started over. Until you quit, u takes that back."),
+    ] {
+      expect message(press(game, key)) == said
+      for look in ["? ", "l\x1b", "np"] { expect message(press(game, look)) == said }
+    }
+
+    // Ctrl-C doesn't ask, though q would.
+    game.type_text("\x03")
+    expect game.wait_for_exit(1s) == 130 and not game.terminal_output().contains("Quit?")
+  })
+}
+
+test "a c that only chooses the first animal changes nothing" with scenarios {
+  on_new_machine(() => {
+    game = start("1")
+    expect shows(game, " \t", "▶ 2 Hornface")
+    expect shows(game, "c", "▶ 1 Dasher") and not shows(game, "", "started over")
+    expect message(press(game, "u")) == "There's nothing to undo."
+    quit(game)
+    expect kept_files().keys() == ["state/footprints/last-opened"]
+  })
+}
+
+test "a slab that comes back with another window's work is no longer started over" with scenarios {
+  on_new_machine(() => {
+    game = start("1")
+    expect shows(game, " {links(1, [(10, 1)])}c", "started over") and shows(game, "n", "No. 2")
+    lay_tallneck()
+    expect cards(press(game, "p")).has("Tallneck 11/12") and not shows(game, "", "started over")
+    quit(game)
   })
 }

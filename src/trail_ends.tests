@@ -161,3 +161,21 @@ test "a hint about an end marks that print once the cursor has left" {
     == [site]
   expect message(away) == words.replace(":", ", at the !:")
 }
+
+test "a hint about a trail that's too long goes to its last print, but doesn't mark it" {
+  var player = playing(5, :mudpup, [
+    on(11, 3),
+    on(9, 3),
+    atop(9, 4),
+    on(7, 6),
+    atop(5, 6),
+    on(5, 7),
+    on(3, 9),
+    on(1, 9),
+  ])
+  words = "Mudpup left only 7 prints, and its trail has 8."
+  _ = player.press("w")
+  expect player.ask() == (on(1, 9), words)
+  away = player.press("w")
+  expect message(away) == words and Screen(away).marks().all(mark => mark.tag != '!')
+}
