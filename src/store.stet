@@ -35,30 +35,42 @@ fn contents(name: Str) -> List<u8>? {
   if stat.kind is :file { io.read("{home}/{name}") } else { List<u8>() }
 }
 
-// Whether the folder, or one above it, is a link that leads nowhere.
-fn is_behind_broken_link() -> Bool {
-  home = folder() catch NoFolder(_) { return false }
+// Makes the folder if it's missing, and fails if it, or one above it, is a link that leads nowhere.
+// The game may not look above its folder, so trying to make it is the only way to find such a link.
+fn reach_or_make_folder() {
+  home = folder() catch NoFolder(_) { return }
 
-  // In the other order, a folder that another game has just made could pass for such a link.
-  if io.exists(home) { return io.stat(home) is none }
+  // If `stat` came first, a folder that another game has just made could pass for such a link.
+  if io.exists(home) {
+    if io.stat(home) is none { fail Unreadable {} }
+  } else {
+    // A folder that can't be made for any other reason just holds nothing.
+    io.make_folders(home) catch e {
+      if e.reason is :missing { fail Unreadable {} }
+    }
+  }
+}
 
-  // The game may not look above its folder, but making that fails with :missing only behind one.
-  io.make_folders(home) catch e { return e.reason is :missing }
-  false
+fn read_record(number: SlabNumber) -> Found {
+  saved = contents(file_name(number)) catch _ { return :unreadable }
+  record.decode(saved else return :nothing, number)
 }
 
 // This changes no file, so a damaged slab says so each time that it's opened, until it's saved
 // anew.
 pub fn load(number: SlabNumber) -> Found {
-  if (is_behind_broken_link() catch _ { true }) { return :unreadable }
-  saved = contents(file_name(number)) catch _ { return :unreadable }
-  record.decode(saved else return :nothing, number)
+  reach_or_make_folder() catch _ { return :unreadable }
+  read_record(number)
 }
 
 // Returns the records that can be read. A slab that's left out says what's wrong when it's opened.
 pub fn load_all() -> List<Record> {
   names = io.list_names(folder()) catch _ { return [] }
-  names.filter_map(name => if load(try number_in(name)) is :intact(kept) { kept } else { none })
+  names.filter_map(name => if read_record(try number_in(name)) is :intact(kept) {
+    kept
+  } else {
+    none
+  })
 }
 
 // Another game's save is over well within this, unless that game has been stopped.
@@ -168,26 +180,30 @@ pub fn save_bookmark(ours: Bookmark) {
   io.save("{folder()}/{bookmark_name}", ours.encode())
 }
 
-fn aside_name(name: Str, count: Int) -> Text { "{name}.damaged-{count}" }
+fn aside_name(name: Str, number: Int) -> Text { "{name}.damaged-{number}" }
 
-// Gives a file the first name that's free of NAME.damaged-1, NAME.damaged-2 and so on.
+// Returns the number in the first name that's free of NAME.damaged-1, NAME.damaged-2 and so on.
+fn first_free_number(name: Str) -> Int {
+  home = folder()
+  var number = 1
+  while io.exists("{home}/{aside_name(name, number)}") { number += 1 }
+  number
+}
+
 fn set_aside(name: Str) {
   home = folder()
-  var count = 1
-  while io.exists("{home}/{aside_name(name, count)}") { count += 1 }
-  io.rename_new("{home}/{name}", "{home}/{aside_name(name, count)}")
+  io.rename_new("{home}/{name}", "{home}/{aside_name(name, first_free_number(name))}")
 }
 
 // Sets a copy aside, so that the file and its star are still in place if the save gets no further.
 // The next try then finds that copy, and makes no other.
 fn copy_aside(name: Str) {
   home = folder()
-  var count = 1
-  while io.exists("{home}/{aside_name(name, count)}") {
-    is_copied = (contents(aside_name(name, count)) == contents(name)) catch _ { false }
+  free = first_free_number(name)
+  for taken in 1..free {
+    is_copied = (contents(aside_name(name, taken)) == contents(name)) catch _ { false }
     if is_copied { return io.sync(home) }
-    count += 1
   }
 
-  file_details.copy_new("{home}/{name}", "{home}/{aside_name(name, count)}")
+  file_details.copy_new("{home}/{name}", "{home}/{aside_name(name, free)}")
 }
