@@ -93,9 +93,10 @@ pub fn App.open(edit self, number: SlabNumber) {
 
 // Each slab is listed as it would open.
 pub fn App.show_shelf(edit self) {
-  records = Map.of(store.load_all(), kept => (kept.number, kept))
-  others = records.values() + @visited.map((_, left) => @as_reopened(left, records))
-  @shelf = Shelf.new(others, @as_reopened(@game, records))
+  var records = Map.of(store.load_all(), kept => (kept.number, kept))
+  for number, left in @visited { records[number] = @as_reopened(left, records) }
+  records[@game.number] = @as_reopened(@game, records)
+  @shelf = Shelf.new(records.values(), @game.number)
 }
 
 fn App.as_reopened(self, take left: Game, records: Map<SlabNumber, Record>) -> Record {

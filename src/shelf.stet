@@ -14,26 +14,22 @@ pub type Shelf {
 }
   claim @chosen < @rows.size
 
-// If a slab has several records, the last is listed, with a star from any. `open` comes last of
-// all.
-pub fn Shelf.new(others: [Record], open: Record) -> Shelf {
-  var by_number = Map<SlabNumber, Row>()
-  for kept in others + [open] {
-    has_star = kept.has_star or (by_number.get(kept.number) is some(row) and row.has_star)
-    linked_count = kept.trails.sum(trail => trail.prints.size)
-    by_number[kept.number] = Row {
-      number: kept.number,
-      linked_count,
-      print_count: kept.print_count,
-      has_star,
-    }
-  }
-
-  rows = by_number.values()
-    .filter(row => row.number == open.number or row.linked_count > 0 or row.has_star)
+// `records` has one for each slab, including the open one.
+pub fn Shelf.new(records: [Record], open: SlabNumber) -> Shelf {
+  rows = records
+    .filter_map(kept => if kept.number == open or kept.has_progress() {
+      row_of(kept)
+    } else {
+      none
+    })
     .sorted_by(row => row.number)
-  chosen = rows.find_where(row => row.number == open.number) else panic("the open slab is listed")
+  chosen = rows.find_where(row => row.number == open) else panic("the open slab is listed")
   Shelf { rows, chosen }
+}
+
+fn row_of(kept: Record) -> Row {
+  linked_count = kept.trails.sum(trail => trail.prints.size)
+  Row { number: kept.number, linked_count, print_count: kept.print_count, has_star: kept.has_star }
 }
 
 pub fn Shelf.star_count(self) -> Int { @rows.count(row => row.has_star) }

@@ -6,7 +6,7 @@ fn sample(number: SlabNumber, linked: Size, has_star: Bool = false) -> Record {
   Record { number, print_count: 15, trails, has_star, changed_at: Moment.epoch() }
 }
 
-fn sample_shelf() -> Shelf { Shelf.new([sample(10, 1), sample(2, 1)], sample(5, 0)) }
+fn sample_shelf() -> Shelf { Shelf.new([sample(10, 1), sample(2, 1), sample(5, 0)], 5) }
 
 test "the open slab is listed and chosen, among those with a linked print or a star" (
   drawn: List<(u8, u8, Bool)>,
@@ -14,17 +14,17 @@ test "the open slab is listed and chosen, among those with a linked print or a s
 ) {
   others = drawn.map(((number, linked, has_star)) => sample(1 + number % 12, linked % 3, has_star))
   current = sample(1 + open % 12, open % 5)
+  records = Map.of(others + [current], kept => (kept.number, kept))
   var expected = List<Row>()
   for number in 1..=12 {
-    own = (others + [current]).filter(kept => kept.number == number)
-    linked_count = (own.last() else continue).trails[0].prints.size
-    has_star = own.any(kept => kept.has_star)
+    Record { trails, has_star, .. } = records.get(number) else continue
+    linked_count = trails[0].prints.size
     if linked_count > 0 or has_star or number == current.number {
       expected.push(Row { number, linked_count, print_count: 15, has_star })
     }
   }
 
-  shelf = Shelf.new(others, current)
+  shelf = Shelf.new(records.values(), current.number)
   expect shelf.rows == expected and shelf.rows[shelf.chosen].number == current.number
 }
 
