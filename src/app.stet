@@ -5,7 +5,7 @@ import ./quarry { SlabNumber }
 import ./record { Bookmark, Found, Record }
 import ./shelf { Shelf }
 import ./slab { Slab }
-import ./store { Missed }
+import ./store { Replaceable }
 
 data Change { kept: Record, jumble: Slab }
 
@@ -20,7 +20,7 @@ pub type App {
   unsaved: Map<SlabNumber, Frozen<Change>> = Map(),
   unsaved_bookmark: Bookmark? = none,
   // The slabs that couldn't be brought back, until what was kept for them is shown or set aside.
-  missed: Map<SlabNumber, Missed> = Map(),
+  missed: Map<SlabNumber, Replaceable> = Map(),
 }
 
 // The guide opens only for someone who shows no sign of having played before.
@@ -51,7 +51,7 @@ fn App.take_in(edit self, found: Found) {
   if @game.tracing.trails != shown {
     _ = @missed.swap_remove(number)
   } else if not (is_sound or found is :nothing or @unsaved.has(number) or @missed.has(number)) {
-    @missed[number] = if @game.loss is none { Missed { own: shown } } else { Missed {} }
+    @missed[number] = if @game.loss is none { :own_trails(shown) } else { :no_trails }
   }
 }
 
@@ -114,9 +114,10 @@ pub fn App.mark_opened(edit self) {
 pub fn App.save(edit self) {
   for change in @unsaved.values() {
     number = change.kept.number
-    match store.save(change.kept, change.jumble, @missed.get(number)) catch _ { continue } {
-      some(still) => @missed[number] = still
-      none => _ = @missed.swap_remove(number)
+    replaceable: Replaceable = @missed.get(number) else :any_trails
+    match store.save(change.kept, change.jumble, replaceable) catch _ { continue } {
+      :in_place => if @missed.has(number) { @missed[number] = :own_trails(change.kept.trails) }
+      :after_setting_aside => _ = @missed.swap_remove(number)
     }
 
     _ = @unsaved.swap_remove(number)

@@ -104,7 +104,7 @@ test "the guide opens by itself on slab 1, until some slab has a linked print or
   app.act(:start_over)
   expect App.new(1).is_guide_open
   starred = Record { ..app.game.to_record(Clock.now()), has_star: true }
-  _ = store.save(starred, app.game.tracing.slab, none)
+  _ = store.save(starred, app.game.tracing.slab, :any_trails)
   expect not App.new(1).is_guide_open
 }
 

@@ -84,12 +84,27 @@ fn take_turn() -> io.Lock {
   io.lock("{home}/", max_wait)
 }
 
-// Says that a slab was opened without what was kept for it. Any trails that turn up in its file
-// may be those, unless they're `own`, which are the last that this game knew to be there.
-pub data Missed { own: List<Trail>? = none }
+// Which sound trails a save may replace without setting them aside.
+pub type Replaceable =
+  // The window has missed nothing that was kept for the slab.
+  | any_trails
+  // The slab opened without what was kept for it, so any trails that turn up may be those.
+  | no_trails
+  // The window may have missed something too, but it knows these trails to be its own.
+  | own_trails(List<Trail>)
 
-// `jumble` is the slab that the record is of. Returns the `missed` for the slab's next save.
-pub fn save(ours: Record, jumble: Slab, missed: Missed?) -> Missed? {
+fn Replaceable.includes(self, trails: [Trail]) -> Bool {
+  match self {
+    :any_trails => true
+    :no_trails => false
+    :own_trails(own) => own == trails
+  }
+}
+
+pub type Saved = in_place | after_setting_aside
+
+// `jumble` is the slab that the record is of.
+pub fn save(ours: Record, jumble: Slab, replaceable: Replaceable) -> Saved {
   claim if succeeds { write returned _ }
 
   // What's there is replaced only if it's known to be sound, or has been set aside.
@@ -102,13 +117,12 @@ pub fn save(ours: Record, jumble: Slab, missed: Missed?) -> Missed? {
 
   // So has a sound record that this game couldn't bring back.
   claim before write(written) {
-    if missed is some(it) and last load(ours.number) returned :intact(theirs) {
-      written == theirs or it.own == some(theirs.trails) or is_set_aside(ours.number)
+    if replaceable is not :any_trails and last load(ours.number) returned :intact(theirs) {
+      written == theirs or replaceable == :own_trails(theirs.trails) or is_set_aside(ours.number)
     }
   }
 
-  // What was missed is watched for until something has been set aside.
-  claim if succeeds and missed is not none and result is none { is_set_aside(ours.number) }
+  claim if succeeds and result is :after_setting_aside { is_set_aside(ours.number) }
 
   // Our trails are written whole, unless those that are there are from a later change.
   claim before write(written) {
@@ -127,27 +141,27 @@ pub fn save(ours: Record, jumble: Slab, missed: Missed?) -> Missed? {
 
   _turn = take_turn()
   name = file_name(ours.number)
-  var next = ours, is_still_missed = missed is not none
+  var next = ours, saved = Saved.in_place
   match load(ours.number) {
     :nothing => {}
     :intact(theirs) => {
       next = record.merged(ours, theirs, jumble, Clock.now())
-      was_missed = missed is some(it) and it.own != some(theirs.trails)
+      was_missed = not replaceable.includes(theirs.trails)
       if (was_missed and next != theirs) or theirs.tracing_on(jumble) is none {
         copy_aside(name)
-        is_still_missed = false
+        saved = :after_setting_aside
       }
     }
     :damaged => {
       set_aside(name)
-      is_still_missed = false
+      saved = :after_setting_aside
     }
     // It may well be whole, and readable again later.
     :unreadable => fail Unreadable {}
   }
 
   write(next)
-  if is_still_missed { Missed { own: ours.trails } } else { none }
+  saved
 }
 
 spec fn is_set_aside(number: SlabNumber) -> Bool {

@@ -12,7 +12,7 @@ fn sample(number: SlabNumber, linked: Size) -> Record {
   Record { number, print_count: 15, trails, has_star: false, changed_at: Moment.epoch() }
 }
 
-fn keep(kept: Record) { _ = save(kept, slab_of(crossroads()), none) }
+fn keep(kept: Record) { _ = save(kept, slab_of(crossroads()), :any_trails) }
 
 const first_file = "state/footprints/slab-1"
 
