@@ -8,18 +8,18 @@ with Env = FakeEnv { vars: Map.of_pairs([("XDG_STATE_HOME", "state")]) },
 test "a slab is as it was left, when the player comes back to it" {
   var app = App.new(1)
   app.act(:link(:first))
-  left = app.game.tracing
+  left = app.game().tracing
   app.turn_to(1)
-  expect app.game.number == 2 and app.game.tracing.linked_count() == 0
+  expect app.game().number == 2 and app.game().tracing.linked_count() == 0
   app.turn_to(-1)
-  expect app.game.tracing == left
+  expect app.game().tracing == left
 }
 
 test "there's no slab before the first or after the last" {
   (number, offset) = each((1, -1), (Int.max_value(), 1))
   var app = App.new(number)
   app.turn_to(offset)
-  expect app.game.number == number
+  expect app.game().number == number
 }
 
 const some_actions: List<Action> = [
@@ -45,27 +45,27 @@ test "after any action, a new sitting would find the trails and order as they ar
   for choice in choices {
     app.act(some_actions[choice % some_actions.size])
     match store.load(1) {
-      :intact(kept) => expect kept.trails == app.game.tracing.trails
-      :nothing => expect not app.game.can_undo()
+      :intact(kept) => expect kept.trails == app.game().tracing.trails
+      :nothing => expect not app.game().can_undo()
       :damaged | :unreadable => panic("it didn't come back")
     }
   }
 
-  expect App.new(1).game.tracing == app.game.tracing
+  expect App.new(1).game().tracing == app.game().tracing
 }
 
 test "what couldn't be saved is tried again at the next change, on whichever slab" {
   var app = App.new(1)
   Fs.free_bytes = 0
   app.act(:link(:last))
-  first = app.game.tracing
+  first = app.game().tracing
   app.turn_to(1)
   expect not app.is_saved()
 
   Fs.free_bytes = 1_000_000
   app.act(:arrive_later(1))
   expect app.is_saved()
-  expect App.new(1).game.tracing == first and App.new(2).game.tracing == app.game.tracing
+  expect App.new(1).game().tracing == first and App.new(2).game().tracing == app.game().tracing
 }
 
 test "a save that's tried again doesn't undo what another window has done since" {
@@ -76,7 +76,7 @@ test "a save that's tried again doesn't undo what another window has done since"
   Fs.free_bytes = 1_000_000
   second.act(:arrive_later(1))
   first.save()
-  expect first.is_saved() and App.new(1).game.tracing == second.game.tracing
+  expect first.is_saved() and App.new(1).game().tracing == second.game().tracing
 }
 
 test "a slab that's only looked at gets no file, but its opening has to be saved" {
@@ -103,15 +103,15 @@ test "the guide opens by itself on slab 1, until some slab has a linked print or
   expect not App.new(1).is_guide_open
   app.act(:start_over)
   expect App.new(1).is_guide_open
-  starred = Record { ..app.game.to_record(Clock.now()), has_star: true }
-  _ = store.save(starred, app.game.tracing.slab, :any_trails)
+  starred = Record { ..app.game().to_record(Clock.now()), has_star: true }
+  _ = store.save(starred, app.game().tracing.slab, :any_trails)
   expect not App.new(1).is_guide_open
 }
 
 test "the guide doesn't hide that slab 1 couldn't be brought back" {
   Fs.files["state/footprints/slab-1"] = []
   app = App.new(1)
-  expect app.game.loss == :damaged and not app.is_guide_open
+  expect app.game().loss == :damaged and not app.is_guide_open
 }
 
 test "a file that couldn't be read as its slab opened is set aside, even if it can be read now" {
@@ -129,16 +129,16 @@ test "a folder whose link runs into a plain file couldn't be read" {
   Fs.write_file("state/disk", "a plain file")
   file_details.make_symlink("disk/kept", "state/footprints")
   app = App.new(1)
-  expect app.game.loss == :unreadable and not app.is_guide_open
+  expect app.game().loss == :unreadable and not app.is_guide_open
 }
 
 test "a slab that opens with another window's order keeps its cursor and its chosen animal" {
   var first = App.new(1), second = App.new(1)
   first.act(:move(:south))
-  left = first.game
+  left = first.game()
   first.turn_to(1)
   second.act(:arrive_later(1))
   first.turn_to(-1)
-  expect first.game.tracing == second.game.tracing
-  expect first.game.cursor == left.cursor and first.game.trail() == left.trail()
+  expect first.game().tracing == second.game().tracing
+  expect first.game().cursor == left.cursor and first.game().trail() == left.trail()
 }

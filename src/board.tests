@@ -40,7 +40,7 @@ test "the screen shows each print's spot, heading, foot, shape and place in its 
   var player = Player.new(each(1..=7))
   for size in screen.sizes {
     player.session.resize(size)
-    check_prints(Screen(player.press("")), player.app.game.tracing.slab)
+    check_prints(Screen(player.press("")), player.game().tracing.slab)
   }
 }
 
@@ -52,9 +52,9 @@ test "whatever is played, the screen shows the slab, who has each print, and the
   player.session.resize(screen.sizes[rng.below(screen.sizes.size)])
   for _ in 0..20 {
     shown = Screen(player.wander(edit rng))
-    check_prints(shown, player.app.game.tracing.slab)
-    check_tags(shown, player.app.game)
-    check_cursor(shown, player.app.game)
+    check_prints(shown, player.game().tracing.slab)
+    check_tags(shown, player.game())
+    check_cursor(shown, player.game())
   }
 }
 

@@ -29,19 +29,17 @@ test "whatever is played, the cards show each animal, its place and its trail's 
 ) {
   var player = Player.new(number), rng = random.new(seed)
   player.session.resize(screen.sizes[rng.below(screen.sizes.size)])
-  for _ in 0..20 {
-    check_cards(Screen(player.wander(edit rng)), player.app.game)
-  }
+  for _ in 0..20 { check_cards(Screen(player.wander(edit rng)), player.game()) }
 }
 
 test "the cards of whole trails show their latest steps, and only right ones are checked" {
   var player = Player.new(each(1, 7))
   shown = Screen(player.trace_all())
-  check_cards(shown, player.app.game)
+  check_cards(shown, player.game())
   expect shown.cards().all(card => card.is_checked)
 
   // Its last print goes before its first, so it still has the right number.
-  last = player.app.game.trail().prints.last() else panic("it's whole")
+  last = player.game().trail().prints.last() else panic("it's whole")
   _ = player.press("\x7f")
   _ = player.go_to(last)
   expect Screen(player.press("b")).cards().all(card => card.is_checked != card.is_selected)

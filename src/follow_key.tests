@@ -4,7 +4,7 @@ import ./player { Place, Player, link, message, place_of }
 import ./screen { Screen, shelf_lines }
 
 fn trail(player: Player) -> List<Place> {
-  player.app.game.trail().prints.map(print => place_of(player, print))
+  player.game().trail().prints.map(print => place_of(player, print))
 }
 
 fn cursor(player: Player, frame: Frame) -> Place? {
@@ -95,7 +95,7 @@ test "f ends a hint, and goes to two prints that fit though it links nothing" {
 test "f can begin the dance and earn the star" {
   var player = Player.new(1)
   _ = player.press("]]\t]")
-  expect player.app.game.tracing.trails.map(it => it.animal.species)
+  expect player.game().tracing.trails.map(it => it.animal.species)
     == [:tallneck, :hornface, :dasher]
   link(edit player, :tallneck, tallneck_start)
   _ = player.press("f")

@@ -4,7 +4,7 @@ import ./following
 import ./hints { Hint }
 import ./order
 import ./quarry { SlabNumber }
-import ./record { Found, Record }
+import ./record { Loss, Record }
 import ./rules
 import ./slab { Heading, Print, Species, Trail }
 import ./tracing { End, Tracing }
@@ -17,9 +17,6 @@ pub type Refusal =
   | own_trail
   | empty_trail
   | nothing_to_undo
-
-// Why a slab has opened fresh, though something was kept for it.
-pub type Loss = damaged | unreadable
 
 data Snapshot { tracing: Tracing, selected: Size }
 
@@ -60,52 +57,34 @@ pub type Game {
   // A hint that's showing is the one for the trails and the animal as they are now.
   claim if @hint is some(shown) { shown == hints.hint(@tracing, @selected) }
 
-pub fn Game.new(number: SlabNumber, found: Found) -> Game {
-  claim result.number == number
+// `loss` says why the slab opens fresh, if something was kept for it.
+pub fn Game.new(
+  number: SlabNumber,
+  take account: Tracing,
+  has_star: Bool = false,
+  loss: Loss? = none,
+) -> Game {
+  proved require rules.has_one_explanation(account.slab)
+    and rules.is_crossed_edge_to_edge(account.slab)
 
-  // What was kept comes back exactly, unless the game says that it couldn't.
-  claim if result.loss is none {
-    found is :nothing or (found is :intact(kept) and result.tracing.trails == kept.trails)
-  }
-
-  // It does come back if it fits the slab.
-  claim if found is :intact(kept) and kept.fits(result.tracing.slab) { result.loss is none }
-  claim result.has_star == (found is :intact(kept) and kept.has_star)
-
-  jumble = quarry.dig(number)
-  restored = if found is :intact(kept) { kept.tracing_on(jumble) } else { none }
-  loss: Loss? = match found {
-    :nothing => none
-    :intact(_) => if restored is none { :damaged } else { none }
-    :damaged => :damaged
-    :unreadable => :unreadable
-  }
-
-  Game {
-    number,
-    has_star: found is :intact(kept) and kept.has_star,
-    loss,
-    cursor: Cursor.on(jumble, jumble.prints[0]),
-    tracing: restored else Tracing.new(jumble),
-  }
+  cursor = Cursor.on(account.slab, account.slab.prints[0])
+  Game { number, tracing: account, has_star, loss, cursor }
 }
 
-// Takes up what's now kept for this slab, which another window may have changed. `is_unsaved` says
-// that this game has a change of its own still to save.
-pub fn Game.catch_up(edit self, kept: Record, is_unsaved: Bool) {
-  claim @number == old @number and @has_star == (old @has_star or kept.has_star)
-  claim if not is_unsaved and kept.fits(@tracing.slab) and kept.trails != (old @tracing).trails {
-    @tracing.trails == kept.trails and @hint is none and not @can_undo()
-  } else {
-    self == Game { ..old self, has_star: @has_star }
-  }
+// Goes on from another window's trails and order, with the same cursor and the same animal chosen.
+pub fn Game.take_up(edit self, take account: Tracing) {
+  proved require account.slab == @tracing.slab
 
-  if kept.has_star { @has_star = true }
-  if is_unsaved or kept.trails == @tracing.trails { return }
-  restored = kept.tracing_on(@tracing.slab) else return
-  selected = kept.trails.find_where(trail => trail.animal == @trail().animal)
+  selected = account.trails.find_where(trail => trail.animal == @trail().animal)
     else panic("both have the slab's animals")
-  self = Game { number: @number, tracing: restored, has_star: @has_star, cursor: @cursor, selected }
+  self = Game { number: @number, tracing: account, has_star: @has_star, cursor: @cursor, selected }
+}
+
+// This is for a star that another window has earned.
+pub fn Game.give_star(edit self) { @has_star = true }
+
+pub spec fn Game.is_same_but_for_star(self, other: Game) -> Bool {
+  self == Game { ..other, has_star: @has_star }
 }
 
 pub fn Game.to_record(self, changed_at: Moment) -> Record {

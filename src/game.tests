@@ -1,7 +1,9 @@
 import ./conflicts
+import ./record { Found }
 import ./samples { crossroads, slab_of, step, traced, walk }
 import ./slab { Slab, Step, step_between }
 import ./solver
+import ./visit { Visit }
 import ./wording
 
 // The animals are Dasher, Mudpup and Tallneck, in that order.
@@ -399,16 +401,16 @@ test "explaining a slab gives it a star, which nothing takes away" (choices: Lis
 }
 
 test "a game comes back from its record, without its undo, hint, cursor or chosen animal" {
-  var game = Game.new(2, :nothing)
+  var game = Visit.new(2, :nothing).game
   fresh = game
   for action in some_actions[5..7] + [:arrive_later(1), :move(:south), :hint] { game.act(action) }
   expect game.tracing.linked_count() == 1 and game.selected == 1
-  expect Game.new(2, :intact(game.to_record(Moment.epoch())))
+  expect Visit.new(2, :intact(game.to_record(Moment.epoch()))).game
     == Game { ..fresh, tracing: game.tracing }
 }
 
 test "a slab that can't be brought back opens fresh, and says why until the first action" {
-  fresh = Game.new(2, :nothing)
+  fresh = Visit.new(2, :nothing).game
   (found, reason): (Found, Loss) = each(
     (Found.damaged, Loss.damaged),
     (Found.unreadable, Loss.unreadable),
@@ -417,7 +419,7 @@ test "a slab that can't be brought back opens fresh, and says why until the firs
       Loss.damaged,
     ),
   )
-  var game = Game.new(2, found)
+  var game = Visit.new(2, found).game
   expect fresh.loss is none and game == Game { ..fresh, loss: reason }
   game.act(:move(:south))
   expect game.loss is none

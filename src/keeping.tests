@@ -7,6 +7,7 @@ import ./app { App }
 import ./game { Action, Game }
 import ./record { Record }
 import ./store
+import ./visit { Visit }
 
 with Env = FakeEnv { vars: Map.of_pairs([("XDG_STATE_HOME", "home/state")]) },
   Fs, Disk, FileInfo, FileControl = FakeDisk.new()
@@ -24,7 +25,7 @@ table Move | action: Action {
 
 // Gives slab 1 a star, and trails that no Move leads to.
 fn keep_work() -> Record {
-  game = Game.new(1, :nothing)
+  game = Visit.new(1, :nothing).game
   var kept = Record { ..game.to_record(Clock.now()), has_star: true }
   kept.trails[2].prints = copy game.tracing.slab.prints[5..16]
   Fs.write_file(first_file, kept.encode())
@@ -105,7 +106,7 @@ test "trails that a slab opened without are reported, and then shown or set asid
   kept = keep_work()
   barrier.raise()
   var app = App.new(1), was_shown = false
-  expect app.game.loss == :unreadable and not app.is_guide_open
+  expect app.game().loss == :unreadable and not app.is_guide_open
 
   for event in events + [:lift_barrier, :empty_disk, :play(:clear), :play(:link)] {
     _ = tasks.sleep(1s)
@@ -120,12 +121,12 @@ test "trails that a slab opened without are reported, and then shown or set asid
       :lift_barrier => barrier.lift()
     }
 
-    if app.game.tracing.trails == kept.trails { was_shown = true }
+    if app.game().tracing.trails == kept.trails { was_shown = true }
   }
 
   expect Fs.files.count((_, saved) => saved == kept.encode()) == if was_shown { 0 } else { 1 }
-  later = App.new(1).game
-  expect app.is_saved() and later.tracing == app.game.tracing and later.has_star
+  later = App.new(1).game()
+  expect app.is_saved() and later.tracing == app.game().tracing and later.has_star
 }
 
 test "a failure or a power cut while trails are set aside loses neither them nor their star" {
@@ -158,7 +159,7 @@ test "a folder that simply isn't there means nothing kept, even if it can't be m
   }
 
   app = App.new(1)
-  expect app.game.loss is none and app.is_guide_open
+  expect app.game().loss is none and app.is_guide_open
 }
 
 type Number = Int where 1 <= it <= 2
@@ -170,13 +171,13 @@ type Turn = play(Move) | open(Number) | fill_disk | empty_disk | earn_star
 data Window { app: App, left: Map<Int, Game> = Map(), unsaved: Set<Int> = Set() }
 
 fn Window.check_opening(edit self, number: Number) {
-  @left[@app.game.number] = @app.game
+  @left[@app.game().number] = @app.game()
   found = store.load(number)
   @app.show_shelf()
   listed = copy (@app.shelf else panic("it has just been shown"))
   @app.open(number)
 
-  (game, before) = (@app.game, @left.get(number) else Game.new(number, :nothing))
+  (game, before) = (@app.game(), @left.get(number) else Visit.new(number, :nothing).game)
   expect game.has_star == (before.has_star or (found is :intact(kept) and kept.has_star))
   if found is :intact(kept) and kept.trails != before.tracing.trails and not @unsaved.has(number) {
     expect game.tracing.trails == kept.trails and game.hint is none and not game.can_undo()
@@ -201,9 +202,9 @@ test "a slab opens as it's kept, or else as it was left, and the shelf lists it 
     edit window = windows[which - 1]
     match turn {
       :play(move) => {
-        before = window.app.game.tracing
+        before = window.app.game().tracing
         window.app.act(move.action)
-        if window.app.game.tracing != before { window.unsaved.add(window.app.game.number) }
+        if window.app.game().tracing != before { window.unsaved.add(window.app.game().number) }
       }
       :open(number) => window.check_opening(number)
       :fill_disk => Fs.free_bytes = 0
@@ -221,13 +222,13 @@ test "a file that's out of reach on coming back is set aside, if it has another 
 ) {
   var app = App.new(1)
   app.act(:link(:last))
-  left = app.game
+  left = app.game()
   app.open(2)
   if has_other_work { _ = keep_work() }
   saved = Fs.files[first_file]
   barrier.raise()
   app.open(1)
-  expect app.game == left
+  expect app.game() == left
 
   barrier.lift()
   app.act(:arrive_later(1))

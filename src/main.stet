@@ -44,7 +44,7 @@ fn run_on_screen(number: SlabNumber) -> Parting {
 
     // A signal cancels this task, and a save then works only as a cleanup.
     as_cleanup(() => app.save())
-    Parting { ending, number: app.game.number, is_saved: app.is_saved() }
+    Parting { ending, number: app.game().number, is_saved: app.is_saved() }
   })
 
   // If a signal stopped the program, it exits by that signal once main has returned.

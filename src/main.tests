@@ -70,7 +70,7 @@ test "a save that failed is tried again, however the game is ended" {
     },
   )
   expect Stdout.out.contains("not saved") and not Stdout.out.contains("To come back")
-  expect App.new(2).game.tracing.linked_count() == 1
+  expect App.new(2).game().tracing.linked_count() == 1
 }
 
 test "with no number, it begins at the slab that was opened last" {

@@ -6,6 +6,7 @@ import extra/term_ui as ui
 import extra/tui { Frame }
 import ./app { App }
 import ./cursor
+import ./game { Game }
 import ./quarry { SlabNumber }
 import ./slab
 import ./solver
@@ -38,6 +39,8 @@ pub fn Player.with_full_disk(number: SlabNumber) -> Player {
   player
 }
 
+pub fn Player.game(self) -> read Game { @app.game() }
+
 // Returns the frame that's shown after these keys.
 pub fn Player.press(edit self, keys: Str) -> Frame {
   @session.send_keys(keys)
@@ -48,12 +51,12 @@ pub fn Player.press(edit self, keys: Str) -> Frame {
 
 // Walks the cursor to a print, by keys.
 pub fn Player.go_to(edit self, print: slab.Print) -> Frame {
-  target = cursor.Cursor.on(@app.game.tracing.slab, print)
-  while @app.game.cursor.spot.column < target.spot.column { _ = @press("d") }
-  while @app.game.cursor.spot.column > target.spot.column { _ = @press("a") }
-  while @app.game.cursor != target {
-    is_above = (@app.game.cursor.spot.row, @app.game.cursor.is_beneath)
-      < (target.spot.row, target.is_beneath)
+  target = cursor.Cursor.on(@game().tracing.slab, print)
+  while @game().cursor.spot.column < target.spot.column { _ = @press("d") }
+  while @game().cursor.spot.column > target.spot.column { _ = @press("a") }
+  while @game().cursor != target {
+    is_above =
+      (@game().cursor.spot.row, @game().cursor.is_beneath) < (target.spot.row, target.is_beneath)
     _ = @press(if is_above { "s" } else { "w" })
   }
 
@@ -62,17 +65,17 @@ pub fn Player.go_to(edit self, print: slab.Print) -> Frame {
 
 // Goes to some print, presses a few keys at random, and returns what's shown then.
 pub fn Player.wander(edit self, edit rng: Rng) -> Frame {
-  prints = @app.game.tracing.slab.prints
+  prints = @game().tracing.slab.prints
   _ = @go_to(prints[rng.below(prints.size)])
   keys = [" ", " ", " ", "b", "f", "\x7f", "x", "t", "\t", "[", "]", "u", "h", "h", "w", "d"]
   for _ in 0..rng.between(1, 3) { _ = @press(keys[rng.below(keys.size)]) }
   @press("")
 }
 
-pub fn Player.truth(self) -> List<slab.Trail> { solver.explanations(@app.game.tracing.slab)[0] }
+pub fn Player.truth(self) -> List<slab.Trail> { solver.explanations(@game().tracing.slab)[0] }
 
 pub fn Player.choose(edit self, species: slab.Species) {
-  while @app.game.trail().animal.species != species { _ = @press("\t") }
+  while @game().trail().animal.species != species { _ = @press("\t") }
 }
 
 // Selects a trail's animal, and links the first prints of that trail.
@@ -95,9 +98,9 @@ pub fn Player.trace_all(edit self) -> Frame {
 pub fn Player.solve(edit self) -> Frame {
   _ = @trace_all()
   for place, trail in @truth() {
-    if @app.game.tracing.trails[place].animal == trail.animal { continue }
+    if @game().tracing.trails[place].animal == trail.animal { continue }
     @choose(trail.animal.species)
-    while @app.game.selected > place { _ = @press("[") }
+    while @game().selected > place { _ = @press("[") }
   }
 
   @press("")
@@ -118,13 +121,13 @@ pub type Place = at(Int, Int) | top(Int, Int) | beneath(Int, Int)
 pub fn place_of(player: Player, print: slab.Print) -> Place {
   (column, row) = (print.spot.column + 1, print.spot.row + 1)
   if print.is_on_top { return :top(column, row) }
-  if player.app.game.tracing.slab.is_stacked(print.spot) { return :beneath(column, row) }
+  if player.game().tracing.slab.is_stacked(print.spot) { return :beneath(column, row) }
   :at(column, row)
 }
 
 pub fn link(edit player: Player, species: slab.Species, places: [Place]) {
   player.choose(species)
-  prints = player.app.game.tracing.slab.prints
+  prints = player.game().tracing.slab.prints
   for place in places {
     print = prints.first_where(it => place_of(player, it) == place) else panic("no print is there")
     _ = player.go_to(print)

@@ -20,6 +20,29 @@ pub Record is Bytes { is_saved = true }
 // What was found where a slab's record belongs.
 pub type Found = nothing | intact(Record) | damaged | unreadable
 
+// Why what was kept for a slab can't be brought back.
+pub type Loss = damaged | unreadable
+
+// What a slab can make of what was found for it.
+pub type Verdict = nothing | sound(Tracing) | lost(Loss)
+
+// A record that doesn't fit the slab counts as damaged.
+pub fn Found.verdict(self, jumble: Slab) -> Verdict {
+  match self {
+    :nothing => :nothing
+    :intact(kept) => if kept.tracing_on(jumble) is some(account) {
+      :sound(account)
+    } else {
+      :lost(:damaged)
+    }
+    :damaged => :lost(:damaged)
+    :unreadable => :lost(:unreadable)
+  }
+}
+
+// A star counts even if its record doesn't fit the slab.
+pub fn Found.has_star(self) -> Bool { self is :intact(kept) and kept.has_star }
+
 pub fn Record.encode(self) -> List<u8> { sealed(bytes.encode(self)) }
 
 // A record that's whole, but of another slab, counts as damaged.

@@ -8,7 +8,7 @@ test "the shelf lists what this sitting has done, whether or not it could be sav
     "The shelf: 1 star",
     "Slab 1 30/30 ★",
     "Slab 2 1/37",
-    "▶ Slab 4 0/{player.app.game.tracing.slab.prints.size}",
+    "▶ Slab 4 0/{player.game().tracing.slab.prints.size}",
   ]
 }
 
@@ -43,7 +43,7 @@ test "Esc or l goes back with nothing changed, and any hint still showing" {
 test "Enter on the open slab goes back to it, with its undo" {
   var player = Player.new(2)
   before = player.press(" ")
-  expect player.press(each("l\r", "l2\r")).runs() == before.runs() and player.app.game.can_undo()
+  expect player.press(each("l\r", "l2\r")).runs() == before.runs() and player.game().can_undo()
 }
 
 test "the digits are shown as they're typed and erased, however many there are" {

@@ -16,7 +16,7 @@ fn site_of(print: Print) -> Site {
 }
 
 fn Player.press_on(edit self, site: Site, key: Str) {
-  prints = @app.game.tracing.slab.prints
+  prints = @game().tracing.slab.prints
   _ = @go_to(prints.first_where(print => site_of(print) == site) else panic("no print at {site}"))
   _ = @press(key)
 }
@@ -36,7 +36,7 @@ fn Player.card(edit self) -> Card {
 // Asks for a hint, and returns where the cursor goes and what's said.
 fn Player.ask(edit self) -> (Site, Text) {
   words = message(@press("h"))
-  (site_of(@app.game.print_at_cursor() else panic("the cursor is on bare rock")), words)
+  (site_of(@game().print_at_cursor() else panic("the cursor is on bare rock")), words)
 }
 
 test "a trail that stops in the middle of the slab has no ✓, and a hint goes to its last print" {
@@ -51,9 +51,9 @@ test "a trail that stops in the middle of the slab has no ✓, and a hint goes t
     )
 
   // A shorter trail isn't judged by its ends, and nor is the link that would make it whole.
-  last = player.app.game.print_at_cursor() else panic("the hint went to a print")
+  last = player.game().print_at_cursor() else panic("the hint went to a print")
   expect message(player.press("\x7fh")).contains("could come next for Mudpup")
-  expect player.app.game.objection_to(last) is none
+  expect player.game().objection_to(last) is none
 }
 
 test "a trail that begins in the middle is faulted at its first print, whichever animal is chosen" {
@@ -125,7 +125,7 @@ test "after a wrong b, a hint goes to the wrong print, where x keeps the right o
     == (on(2, 9), "Foot: this print and the next make two right feet in a row for Tallneck.")
 
   _ = player.press("x")
-  expect player.app.game.trail().prints.map(print => site_of(print)) == tallneck_begun
+  expect player.game().trail().prints.map(print => site_of(print)) == tallneck_begun
   expect player.press("").text().contains(" 4/12")
 }
 

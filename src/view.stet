@@ -44,7 +44,7 @@ fn respond(edit app: App, has_room: Bool) {
     return
   }
 
-  if app.game.tracing.is_explained() { run_dance(edit app) } else { read_keys(edit app) }
+  if app.game().tracing.is_explained() { run_dance(edit app) } else { read_keys(edit app) }
 
   if is_typed('c') { app.act(:start_over) }
   if is_typed('n') { app.turn_to(1) }
@@ -55,7 +55,7 @@ fn respond(edit app: App, has_room: Bool) {
 
 fn ask_to_quit(edit app: App) {
   app.save()
-  if app.is_saved() and not app.game.is_started_over {
+  if app.is_saved() and not app.game().is_started_over {
     ui.quit()
   } else {
     app.is_confirming_quit = true
@@ -82,9 +82,9 @@ fn read_keys(edit app: App) {
 }
 
 fn run_dance(edit app: App) {
-  if ui.every("dance", stage.tick) { app.game.dance_ticks += 1 }
-  if is_typed('r') { app.game.dance_ticks = 0 }
-  if app.game.can_undo() and is_typed('u') { app.act(:undo) }
+  if ui.every("dance", stage.tick) { app.game().dance_ticks += 1 }
+  if is_typed('r') { app.game().dance_ticks = 0 }
+  if app.game().can_undo() and is_typed('u') { app.act(:undo) }
 }
 
 fn read_shelf_keys(edit app: App) {
@@ -147,7 +147,7 @@ fn is_any_key_pressed() -> Bool {
 }
 
 fn draw(edit frame: Frame, app: App) {
-  game = app.game
+  game = app.game()
   clear(edit frame, 0)
   at = Layout.fit(frame.columns, frame.rows) else {
     frame.put(0, 0, "The slab needs {layout.min_columns} by {layout.min_rows}.", palette.plain)

@@ -13,15 +13,15 @@ test "every print is on the screen, even one that's covered" {
     .text()
     .lines()[2..20]
     .map(line => line.char_list().first_items(52).count(c => "↑↗→↘↓↙←↖".char_list().has(c)))
-  expect slab_rows.sum() == player.app.game.tracing.slab.prints.size
+  expect slab_rows.sum() == player.game().tracing.slab.prints.size
 }
 
 test "the arrows and w, a, s and d move the cursor" {
   var arrows = Player.new(1), letters = Player.new(1)
-  start = arrows.app.game.cursor
+  start = arrows.game().cursor
   expect arrows.press("\x1b[B\x1b[B\x1b[C\x1b[C\x1b[A\x1b[D").runs()
     == letters.press("ssddwa").runs()
-  expect arrows.app.game.cursor.spot == start.spot.ahead(:south_east, 1)
+  expect arrows.game().cursor.spot == start.spot.ahead(:south_east, 1)
 }
 
 test "a screen of any size can be drawn, and one that's too small says so" (columns: u8, rows: u8) {
@@ -32,9 +32,9 @@ test "a screen of any size can be drawn, and one that's too small says so" (colu
 
 test "Tab and Shift-Tab choose an animal, and the brackets move it" {
   var player = Player.new(1)
-  last = player.app.game.tracing.trails[2].animal
+  last = player.game().tracing.trails[2].animal
   _ = player.press("\t\x1b[Z\x1b[Z[[]")
-  expect player.app.game.selected == 1 and player.app.game.trail().animal == last
+  expect player.game().selected == 1 and player.game().trail().animal == last
 }
 
 test "a card counts its trail's prints, and is checked when the trail is whole" {
@@ -62,9 +62,8 @@ test "a hint crosses out prints, and each one states its conflict" {
   trail = player.truth()[1]
   _ = player.trace(trail, 2)
   expect message(player.press("h")).contains("could come next for {wording.name(trail)}")
-  crossed = player.app.game.tracing.slab.prints.filter(
-    print => player.app.game.objection_to(print) is not none
-  )
+  crossed =
+    player.game().tracing.slab.prints.filter(print => player.game().objection_to(print) is not none)
   expect crossed.size > 12 and not crossed.has(trail.prints[2])
   expect player.press("").text().lines()[..21].join("").count("×") == crossed.size
   for print in crossed {
@@ -82,7 +81,7 @@ test "a hint takes the cursor to a wrong link, where x undoes it" {
   _ = player.go_to(trail.prints[3])
   expect message(player.press(" wwaah")).starts_with("Foot: that makes two")
   _ = player.press("x")
-  expect player.app.game.trail().prints == trail.prints[..2]
+  expect player.game().trail().prints == trail.prints[..2]
 }
 
 test "the right trails in the wrong order don't start the dance" {
@@ -94,7 +93,7 @@ test "the right trails in the wrong order don't start the dance" {
 test "a slab can be solved by keys, and the dance goes through its figures and round again" {
   var player = Player.new(each(1, 2, 3, 4, 7)), captions = List<Text>()
   opening = player.solve()
-  beats = dance.choreograph(player.app.game.tracing.trails).size
+  beats = dance.choreograph(player.game().tracing.trails).size
   for _ in 0..beats { captions.push(message(player.watch(stage.ticks_per_beat))) }
   captions.dedup()
   expect captions == [dance.Figure.arrivals, :together, :curtain_call, :arrivals].map(
@@ -146,9 +145,9 @@ test "any keys can be pressed, and the hints always fit their rows" (
   ]
   for _ in 0..60 {
     _ = player.press(keys[rng.below(keys.size)])
-    expect tui.wrap([tui.Run { text: wording.cursor(player.app.game) }], 78).size <= 2
-    if player.app.game.hint is some(hint) {
-      expect tui.wrap([tui.Run { text: wording.hint(player.app.game, hint) }], 78).size <= 2
+    expect tui.wrap([tui.Run { text: wording.cursor(player.game()) }], 78).size <= 2
+    if player.game().hint is some(hint) {
+      expect tui.wrap([tui.Run { text: wording.hint(player.game(), hint) }], 78).size <= 2
     }
   }
 }
@@ -156,8 +155,8 @@ test "any keys can be pressed, and the hints always fit their rows" (
 test "the message says what's at the cursor, and whose it is" {
   var player = Player.new(1)
   _ = player.trace(player.truth()[0], 3)
-  prints = player.app.game.tracing.slab.prints
-  trail = copy player.app.game.trail()
+  prints = player.game().tracing.slab.prints
+  trail = copy player.game().trail()
   for print in prints {
     shares_spot = prints.count(other => other.spot == print.spot) == 2
     layer = if print.is_on_top { ", on top of another" } else { ", beneath another" }
@@ -186,7 +185,7 @@ test "a hint about one print marks it once the cursor has left, and says so" {
   }
 
   at_print = player.press("h")
-  subject = player.app.game.print_at_cursor() else panic("the hint went to a print")
+  subject = player.game().print_at_cursor() else panic("the hint went to a print")
   other = player.truth()[0].prints.first_where(print => print != subject) else panic("it has many")
   away = player.go_to(other)
   expect Screen(away).marks().filter(mark => mark.tag == '!').map(mark => mark.print) == [subject]
@@ -213,10 +212,10 @@ test "each key for changing trails does what README.md says" {
 
   // The cursor is on a print of another trail, or on a free one.
   _ = player.go_to(truth[each(0, 2)].prints[1])
-  var expected = copy player.app.game
+  var expected = copy player.game()
   expected.act(action)
   _ = player.press(key)
-  expect player.app.game == expected
+  expect player.game() == expected
 }
 
 test "q asks first in the guide too, and on a screen that's too small" {
@@ -255,7 +254,7 @@ test "any key closes the guide or the question, and does nothing else" (key: tui
   if (key, mods) == (:char(quitting), :plain) { return }
   if key is :char('c' | 'l' | 'z') and mods is :ctrl { return }
   expect not player.app.is_guide_open and not player.app.is_confirming_quit
-  expect player.app.game == before.game and not player.session.has_quit()
+  expect player.game() == before.game() and not player.session.has_quit()
 }
 
 test "Ctrl-C, Ctrl-L and Ctrl-Z are left to the terminal, in the guide and at the question" {
@@ -272,7 +271,7 @@ test "keys don't close the guide or link a print while the screen is too small t
   _ = player.press("\r\r")
   player.session.resize((80, 24))
   expect player.press("").text().contains("Long ago")
-  expect player.app.game.tracing.linked_count() == 0
+  expect player.game().tracing.linked_count() == 0
 }
 
 test "on a screen that's too small, no key but q changes anything" {
@@ -304,16 +303,16 @@ test "q quits from a screen that's too small" {
 
 test "c starts over from the puzzle or the dance, and one u takes it all back" {
   var player = Player.new(1)
-  fresh = player.app.game.tracing
+  fresh = player.game().tracing
   _ = if each(true, false) { player.solve() } else { player.press(" ]") }
-  before = player.app.game.tracing
+  before = player.game().tracing
   expect Screen(player.press("c")).cards().map(card => (card.animal.species, card.linked))
     == [(:dasher, 0), (:hornface, 0), (:tallneck, 0)]
-  expect player.app.game.tracing == fresh
+  expect player.game().tracing == fresh
 
   // Starting over twice is still one change.
   _ = player.press("cu")
-  expect player.app.game.tracing == before
+  expect player.game().tracing == before
 }
 
 test "the dance offers c and u" {
@@ -374,11 +373,11 @@ test "q quits unasked just when nothing would be lost, and otherwise says what" 
   var wiped = Set<Int>()
   keys = ["c", "c", "c", " ", " ", "]", "n", "p", "s", "\t", "b", "f", "x", "t", "\x7f", "h", "u"]
   for key in [" "] + choices.map(choice => keys[choice % keys.size]) {
-    before = player.app.game
+    before = copy player.game()
     said = message(player.press(key))
-    if key == "c" and player.app.game.tracing != before.tracing { wiped.add(before.number) }
+    if key == "c" and player.game().tracing != before.tracing { wiped.add(before.number) }
     if key is not "c" | "n" | "p" { _ = wiped.swap_remove(before.number) }
-    is_wiped = wiped.has(player.app.game.number)
+    is_wiped = wiped.has(player.game().number)
     expect said.contains("started over") == is_wiped
 
     for page in ["", "l", "?"] {
@@ -411,7 +410,7 @@ test "a hint goes round a circle of five animals, and shows its last word" {
   link(edit player, :sailback, [:top(8, 6), :at(7, 6), :at(6, 5), :at(3, 2), :beneath(2, 2)])
   link(edit player, :hornface, [:top(3, 5), :at(4, 4), :at(6, 6), :beneath(8, 6)])
   hint = message(player.press("h"))
-  for trail in player.app.game.tracing.trails {
+  for trail in player.game().tracing.trails {
     expect hint.contains("treads on {wording.name(trail)}")
   }
 

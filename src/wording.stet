@@ -2,8 +2,9 @@
 import ./conflicts { Conflict }
 import ./dance { Figure }
 import ./following { Outcome }
-import ./game { Game, Loss, Refusal }
+import ./game { Game, Refusal }
 import ./hints { Hint, Objection, RuledOut }
+import ./record { Loss }
 import ./slab { Print, Step, Trail, Turn, step_between }
 
 table turn_words(turn: Turn) -> (Str, Str) {

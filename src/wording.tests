@@ -3,6 +3,7 @@ import ./order { Misplaced }
 import ./samples { crossroads, step }
 import ./screen
 import ./slab { Animal, Species }
+import ./visit { Visit }
 
 fn words(objection: Objection) -> Text {
   trails = crossroads()
@@ -124,7 +125,7 @@ test "a broken repeat fits, whichever two steps it spells out" {
 
 // Slab 38 has a name of each length, and all three of the longest.
 test "every other hint fits, whichever animals and counts it has" {
-  var game = Game.new(38, :nothing)
+  var game = Visit.new(38, :nothing).game
   game.act(:select_later(each(0..5)))
   game.act(:move(:south))
   prints = game.tracing.slab.prints

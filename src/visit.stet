@@ -1,0 +1,98 @@
+// One slab in one window: its game, and all that the window knows about its file.
+import ./game { Action, Game }
+import ./quarry { SlabNumber }
+import ./record { Found, Record }
+import ./store { Replaceable }
+import ./tracing { Tracing }
+
+pub type Visit {
+  pub game: Game,
+  // The last change, until it's saved. A slab that's only looked at is never saved, since another
+  // window may be playing it.
+  unsaved: Record? = none,
+  replaceable: Replaceable = :any_trails,
+}
+
+// `found` is what was just read from the slab's file.
+pub fn Visit.new(number: SlabNumber, found: Found) -> Visit {
+  claim result.game.number == number
+  claim result.game.has_star == (found is :intact(kept) and kept.has_star)
+
+  // What was kept comes back exactly if it fits the slab. Otherwise the game says that it couldn't,
+  // and no save may replace it.
+  claim if found is :intact(kept) and kept.fits(result.game.tracing.slab) {
+    result.game.tracing.trails == kept.trails and result.game.loss is none
+  } else {
+    found is :nothing or (result.game.loss is not none and result.replaceable is :no_trails)
+  }
+
+  jumble = quarry.dig(number)
+  has_star = found.has_star()
+  match found.verdict(jumble) {
+    :nothing => Visit { game: Game.new(number, Tracing.new(jumble), has_star) }
+    :sound(account) => Visit { game: Game.new(number, account, has_star) }
+    :lost(loss) => Visit {
+      game: Game.new(number, Tracing.new(jumble), has_star, loss),
+      replaceable: :no_trails,
+    }
+  }
+}
+
+// Catches up with what's now in the slab's file, which another window may have changed.
+pub fn Visit.come_back(edit self, found: Found) {
+  claim @game.number == (old @game).number and @unsaved == old @unsaved
+  claim @game.has_star == ((old @game).has_star or (found is :intact(kept) and kept.has_star))
+
+  // The slab is as it was left, unless other sound trails are kept and it has no unsaved change.
+  claim if @unsaved is none
+      and found is :intact(kept)
+      and kept.fits(@game.tracing.slab)
+      and kept.trails != (old @game).tracing.trails {
+    @game.tracing.trails == kept.trails and @game.hint is none and not @game.can_undo()
+  } else {
+    @game.is_same_but_for_star(old @game)
+  }
+
+  // What can't be brought back is watched for.
+  claim if @unsaved is none and @replaceable is :any_trails {
+    found is :nothing or (found is :intact(kept) and kept.fits(@game.tracing.slab))
+  }
+
+  if found.has_star() { @game.give_star() }
+  if @unsaved is not none { return }
+  match found.verdict(@game.tracing.slab) {
+    :nothing => {}
+    :sound(account) => if account.trails != @game.tracing.trails {
+      @game.take_up(account)
+      @replaceable = :any_trails
+    }
+    :lost(_) => if @replaceable is :any_trails { @replaceable = :own_trails(@game.tracing.trails) }
+  }
+}
+
+// Returns whether the action changed the trails or their order, which then have to be saved.
+pub fn Visit.act(edit self, action: Action) -> Bool {
+  before = @game.tracing.trails
+  @game.act(action)
+  if @game.tracing.trails == before { return false }
+  @unsaved = @game.to_record(Clock.now())
+  true
+}
+
+// If this fails, the change is left for the next try.
+pub fn Visit.save(edit self) {
+  // What was missed is watched for until something has been set aside.
+  claim if @replaceable is :any_trails and old @replaceable is not :any_trails {
+    store.save returned :after_setting_aside
+  }
+
+  ours = @unsaved else return
+  match store.save(ours, @game.tracing.slab, @replaceable) catch _ { return } {
+    :in_place => if @replaceable is not :any_trails { @replaceable = :own_trails(ours.trails) }
+    :after_setting_aside => @replaceable = :any_trails
+  }
+
+  @unsaved = none
+}
+
+pub fn Visit.is_saved(self) -> Bool { @unsaved is none }
