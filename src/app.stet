@@ -21,7 +21,7 @@ pub type App {
 pub fn App.new(number: SlabNumber) -> App {
   current = Visit.new(number, store.load(number))
   is_guide_open = number == 1
-    and current.game.loss is none
+    and current.game.notice is none
     and not store.load_all().any(kept => kept.has_progress())
   App { current, is_guide_open }
 }

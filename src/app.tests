@@ -111,7 +111,7 @@ test "the guide opens by itself on slab 1, until some slab has a linked print or
 test "the guide doesn't hide that slab 1 couldn't be brought back" {
   Fs.files["state/footprints/slab-1"] = []
   app = App.new(1)
-  expect app.game().loss == :damaged and not app.is_guide_open
+  expect app.game().notice == :lost(:damaged) and not app.is_guide_open
 }
 
 test "a file that couldn't be read as its slab opened is set aside, even if it can be read now" {
@@ -129,7 +129,7 @@ test "a folder whose link runs into a plain file couldn't be read" {
   Fs.write_file("state/disk", "a plain file")
   file_details.make_symlink("disk/kept", "state/footprints")
   app = App.new(1)
-  expect app.game().loss == :unreadable and not app.is_guide_open
+  expect app.game().notice == :lost(:unreadable) and not app.is_guide_open
 }
 
 test "a slab that opens with another window's order keeps its cursor and its chosen animal" {

@@ -18,6 +18,15 @@ pub type Refusal =
   | empty_trail
   | nothing_to_undo
 
+// What the game has to tell the player, until the next action.
+pub type Notice =
+  // The slab has opened fresh, though something was kept for it.
+  | lost(Loss)
+  | refused(Refusal)
+  | followed(following.Outcome)
+  // Starting over has changed the trails or their order. Doing it again doesn't end this.
+  | started_over
+
 data Snapshot { tracing: Tracing, selected: Size }
 
 pub type Game {
@@ -25,16 +34,10 @@ pub type Game {
   pub readonly tracing: Tracing,
   // Whether the player has ever explained this slab.
   pub readonly has_star: Bool = false,
-  // This is shown until the first action.
-  pub readonly loss: Loss? = none,
   pub readonly cursor: Cursor,
   // The place, in the order of arrival, of the animal that's being traced.
   pub readonly selected: Size = 0,
-  pub readonly refusal: Refusal? = none,
-  // What came of following a gait, if that was the last action.
-  pub readonly followed: following.Outcome? = none,
-  // Whether starting over has changed the trails or their order, with no other action since.
-  pub readonly is_started_over: Bool = false,
+  pub readonly notice: Notice? = none,
   // A hint stays while the cursor moves, so that the player can look around.
   pub readonly hint: Hint? = none,
   // How long the dance has been going. It only counts while the slab is explained.
@@ -49,13 +52,15 @@ pub type Game {
     earlier.tracing.slab == @tracing.slab and earlier.selected < earlier.tracing.trails.size
   }
   // Starting over can be taken back for as long as the game says so.
-  claim if @is_started_over { @past.size > 0 }
+  claim if @notice is some(:started_over) { @past.size > 0 }
   // Nothing takes a star away.
   claim every method {
     if old @has_star { @has_star }
   }
   // A hint that's showing is the one for the trails and the animal as they are now.
   claim if @hint is some(shown) { shown == hints.hint(@tracing, @selected) }
+  // The two share the rows for messages, so neither may hide the other.
+  claim @notice is none or @hint is none
 
 // `loss` says why the slab opens fresh, if something was kept for it.
 pub fn Game.new(
@@ -68,7 +73,13 @@ pub fn Game.new(
     and rules.is_crossed_edge_to_edge(account.slab)
 
   cursor = Cursor.on(account.slab, account.slab.prints[0])
-  Game { number, tracing: account, has_star, loss, cursor }
+  Game {
+    number,
+    tracing: account,
+    has_star,
+    cursor,
+    notice: loss.map(reason => Notice.lost(reason)),
+  }
 }
 
 // Goes on from another window's trails and order, with the same cursor and the same animal chosen.
@@ -106,6 +117,8 @@ pub fn Game.print_at_cursor(self) -> Print? { @cursor.print(@tracing.slab) }
 
 pub fn Game.can_undo(self) -> Bool { not @past.is_empty() }
 
+pub fn Game.is_started_over(self) -> Bool { @notice is some(:started_over) }
+
 pub type Action =
   | move(Heading)
   // Selects the animal that's this many places later, going round at the ends.
@@ -129,7 +142,7 @@ pub fn Game.act(edit self, action: Action) {
   // Following carries on the selected trail and no other, and gives a true reason for stopping.
   claim if action is :follow {
     following.is_followed((old self).trail(), @trail(), @tracing.slab.prints)
-      and @followed is some(outcome)
+      and @notice is some(:followed(outcome))
       and following.is_true(outcome.stop, @tracing, @selected)
       and @selected == old @selected
       and every other in 0..@tracing.trails.size {
@@ -147,25 +160,25 @@ pub fn Game.act(edit self, action: Action) {
   }
 
   claim if action is :undo and (old @past).last() is some(earlier) { @tracing == earlier.tracing }
-  claim @is_started_over
-    == (action is :start_over and (@tracing != old @tracing or old @is_started_over))
+  claim @is_started_over()
+    == (action is :start_over and (@tracing != old @tracing or (old self).is_started_over()))
 
   before = Snapshot { tracing: @tracing, selected: @selected }
-  @refusal = none
-  @followed = none
-  @loss = none
+  was_started_over = @is_started_over()
+  @notice = none
   @dance_ticks = 0
   if action is not :move(_) { @hint = none }
-  if action is not :start_over { @is_started_over = false }
-  @apply(action) catch refusal { @refusal = refusal }
-  if action is not :undo and @tracing != before.tracing { @past.push(Frozen.of(before)) }
-  if action is :start_over and @tracing != before.tracing { @is_started_over = true }
+  @apply(action) catch refusal { @notice = :refused(refusal) }
+
+  is_changed = @tracing != before.tracing
+  if is_changed and action is not :undo { @past.push(Frozen.of(before)) }
+  if action is :start_over and (is_changed or was_started_over) { @notice = :started_over }
   if @tracing.is_explained() { @has_star = true }
 }
 
 fn Game.apply(edit self, action: Action) {
   proved require action is :move(_) or @hint is none
-  proved require action is :start_over or not @is_started_over
+  proved require @notice is none
 
   match action {
     :move(heading) => @cursor = @cursor.moved(@tracing.slab, heading)
@@ -204,7 +217,7 @@ fn Game.follow(edit self) {
   proved require @hint is none
 
   outcome = following.follow(edit @tracing, @selected)
-  @followed = outcome
+  @notice = :followed(outcome)
   if outcome.stop is :two_fit(top) {
     @cursor = Cursor.on(@tracing.slab, top)
   } else if outcome.linked_count > 0 {
@@ -264,7 +277,7 @@ fn Game.start_over(edit self) {
 }
 
 fn Game.undo(edit self) {
-  proved require @hint is none and not @is_started_over
+  proved require @hint is none and @notice is none
 
   last = @past.pop() else fail Refusal.nothing_to_undo
   @tracing = last.tracing

@@ -39,16 +39,16 @@ test "the print at the cursor is linked to the selected animal" {
 test "a key that can't do anything says why, until the next key" {
   var game = with_dasher_traced()
   game.act(:take_trail)
-  expect game.refusal == :own_trail
+  expect game.notice == :refused(:own_trail)
   game.act(:select_later(1))
   game.act(:link(:last))
-  expect game.refusal == :taken(:dasher)
+  expect game.notice == :refused(:taken(:dasher))
   game.act(:unlink_last)
-  expect game.refusal == :empty_trail
+  expect game.notice == :refused(:empty_trail)
   game.act(:move(:east))
-  expect game.refusal is none
+  expect game.notice is none
   game.act(each(Action.link(:last), Action.cut, Action.take_trail))
-  expect game.refusal == :no_print and game.tracing == with_dasher_traced().tracing
+  expect game.notice == :refused(:no_print) and game.tracing == with_dasher_traced().tracing
 }
 
 test "unlinking takes the cursor back along the trail" {
@@ -64,7 +64,7 @@ test "a cut frees the rest of a trail, but a first print comes off alone" {
   game.act_on(dasher_prints()[0], :cut)
   expect game.trail().prints == dasher_prints()[1..3]
   game.act(:cut)
-  expect game.refusal == :not_in_a_trail
+  expect game.notice == :refused(:not_in_a_trail)
 }
 
 test "an animal can take the trail at the cursor" {
@@ -86,7 +86,8 @@ test "following that links nothing leaves the cursor, and adds nothing to undo" 
   game.act(:move(:south))
   before = game
   game.act(:follow)
-  expect game.followed?.linked_count == 0 and Game { ..game, followed: none } == before
+  expect game.notice is some(:followed(outcome)) and outcome.linked_count == 0
+  expect Game { ..game, notice: none } == before
 }
 
 test "following stops short of another trail's print, with the cursor on the last one linked" {
@@ -96,11 +97,11 @@ test "following stops short of another trail's print, with the cursor on the las
   game.act_on(dasher_prints()[4], :link(:last))
   game.act(:select_later(-1))
   game.act(:follow)
-  expect wording.followed(game.trail(), game.followed else panic("it has just followed"))
+  expect wording.notice(game.notice else panic("it has just followed"), game.trail())
     == "Linked 1 print. The only print that fits is already in Mudpup's trail."
   expect game.print_at_cursor() == dasher_prints()[3]
   game.act(:move(:east))
-  expect game.followed is none
+  expect game.notice is none
 }
 
 const some_actions: List<Action> = [
@@ -135,7 +136,7 @@ test "undo goes back through every change, one at a time" (choices: List<u8>) {
   }
 
   game.act(:undo)
-  expect game.refusal == :nothing_to_undo
+  expect game.notice == :refused(:nothing_to_undo)
 }
 
 fn Game.hint_words(self) -> Text { wording.hint(self, @hint else panic("no hint is showing")) }
@@ -420,7 +421,7 @@ test "a slab that can't be brought back opens fresh, and says why until the firs
     ),
   )
   var game = Visit.new(2, found).game
-  expect fresh.loss is none and game == Game { ..fresh, loss: reason }
+  expect fresh.notice is none and game == Game { ..fresh, notice: :lost(reason) }
   game.act(:move(:south))
-  expect game.loss is none
+  expect game.notice is none
 }

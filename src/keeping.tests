@@ -106,7 +106,7 @@ test "trails that a slab opened without are reported, and then shown or set asid
   kept = keep_work()
   barrier.raise()
   var app = App.new(1), was_shown = false
-  expect app.game().loss == :unreadable and not app.is_guide_open
+  expect app.game().notice == :lost(:unreadable) and not app.is_guide_open
 
   for event in events + [:lift_barrier, :empty_disk, :play(:clear), :play(:link)] {
     _ = tasks.sleep(1s)
@@ -159,7 +159,7 @@ test "a folder that simply isn't there means nothing kept, even if it can't be m
   }
 
   app = App.new(1)
-  expect app.game().loss is none and app.is_guide_open
+  expect app.game().notice is none and app.is_guide_open
 }
 
 type Number = Int where 1 <= it <= 2
@@ -181,7 +181,7 @@ fn Window.check_opening(edit self, number: Number) {
   expect game.has_star == (before.has_star or (found is :intact(kept) and kept.has_star))
   if found is :intact(kept) and kept.trails != before.tracing.trails and not @unsaved.has(number) {
     expect game.tracing.trails == kept.trails and game.hint is none and not game.can_undo()
-    expect game.refusal is none
+    expect game.notice is none
   } else {
     expect game.tracing == before.tracing and game.hint == before.hint
     expect game.can_undo() == before.can_undo()

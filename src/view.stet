@@ -55,7 +55,7 @@ fn respond(edit app: App, has_room: Bool) {
 
 fn ask_to_quit(edit app: App) {
   app.save()
-  if app.is_saved() and not app.game().is_started_over {
+  if app.is_saved() and not app.game().is_started_over() {
     ui.quit()
   } else {
     app.is_confirming_quit = true
@@ -158,7 +158,7 @@ fn draw(edit frame: Frame, app: App) {
       palette.plain,
     )
     if not app.is_saved() { frame.put(0, 2, wording.not_saved, palette.warning) }
-    if game.is_started_over {
+    if game.is_started_over() {
       frame.put(0, 3, wording.started_over_briefly, palette.warning)
     }
 
@@ -184,7 +184,7 @@ fn draw(edit frame: Frame, app: App) {
 
   if app.is_confirming_quit {
     clear(edit frame, at.message_top())
-    question = wording.quit_question(app.is_saved(), game.is_started_over)
+    question = wording.quit_question(app.is_saved(), game.is_started_over())
     draw_message(edit frame, at, question, palette.warning)
     draw_keys(edit frame, at, [("y", "quit"), ("any other key", "stay")])
   }
@@ -222,15 +222,10 @@ fn draw_puzzle(edit frame: Frame, at: Layout, game: Game) {
 
   board.draw(edit frame, at, game)
   field_notes.draw(edit frame, at, game.tracing.trails, game.selected)
-  if game.loss is some(reason) {
-    draw_message(edit frame, at, wording.loss(reason), palette.warning)
-  } else if game.is_started_over {
-    draw_message(edit frame, at, wording.started_over, palette.warning)
-  } else if game.refusal is some(reason) {
-    draw_message(edit frame, at, wording.refusal(reason), palette.warning)
-  } else if game.followed is some(outcome) {
-    style = if outcome.linked_count == 0 { palette.warning } else { palette.advice }
-    draw_message(edit frame, at, wording.followed(game.trail(), outcome), style)
+  if game.notice is some(notice) {
+    is_good_news = notice is :followed(outcome) and outcome.linked_count > 0
+    style = if is_good_news { palette.advice } else { palette.warning }
+    draw_message(edit frame, at, wording.notice(notice, game.trail()), style)
   } else if game.hint is some(hint) {
     draw_message(edit frame, at, wording.hint(game, hint), palette.advice)
   } else if game.tracing.has_every_print() {

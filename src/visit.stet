@@ -21,9 +21,9 @@ pub fn Visit.new(number: SlabNumber, found: Found) -> Visit {
   // What was kept comes back exactly if it fits the slab. Otherwise the game says that it couldn't,
   // and no save may replace it.
   claim if found is :intact(kept) and kept.fits(result.game.tracing.slab) {
-    result.game.tracing.trails == kept.trails and result.game.loss is none
+    result.game.tracing.trails == kept.trails and result.game.notice is none
   } else {
-    found is :nothing or (result.game.loss is not none and result.replaceable is :no_trails)
+    found is :nothing or (result.game.notice is some(:lost(_)) and result.replaceable is :no_trails)
   }
 
   jumble = quarry.dig(number)

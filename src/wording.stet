@@ -2,7 +2,7 @@
 import ./conflicts { Conflict }
 import ./dance { Figure }
 import ./following { Outcome }
-import ./game { Game, Refusal }
+import ./game { Game, Notice, Refusal }
 import ./hints { Hint, Objection, RuledOut }
 import ./record { Loss }
 import ./slab { Print, Step, Trail, Turn, step_between }
@@ -27,7 +27,17 @@ fn step_words(step: Step) -> Text {
 
 pub fn name(trail: Trail) -> Str { trail.animal.species.title }
 
-pub fn refusal(reason: Refusal) -> Text {
+// `trail` is the selected one.
+pub fn notice(given: Notice, trail: Trail) -> Text {
+  match given {
+    :lost(reason) => loss(reason)
+    :refused(reason) => refusal(reason)
+    :followed(outcome) => followed(trail, outcome)
+    :started_over => "The slab was started over. Until you quit, u takes that back."
+  }
+}
+
+fn refusal(reason: Refusal) -> Text {
   match reason {
     :no_print => "There's no print here."
     :taken(owner) => "That print is in {owner.title}'s trail. Press x to cut the trail here."
@@ -38,7 +48,7 @@ pub fn refusal(reason: Refusal) -> Text {
   }
 }
 
-pub fn followed(trail: Trail, outcome: Outcome) -> Text {
+fn followed(trail: Trail, outcome: Outcome) -> Text {
   who = name(trail)
   reason: Text = match outcome.stop {
     :gait_not_shown => "{who}'s trail doesn't show the whole gait yet. That takes {trail.animal.gait.size + 1} prints."
@@ -54,7 +64,7 @@ pub fn followed(trail: Trail, outcome: Outcome) -> Text {
   "Linked {outcome.linked_count.with_noun("print", "prints")}. {reason}"
 }
 
-pub table loss(reason: Loss) -> Str {
+table loss(reason: Loss) -> Str {
   :damaged    => "What was kept for this slab is damaged, so it opens fresh. The damaged file will be set aside, and not overwritten."
   :unreadable => "What was kept for this slab couldn't be read, so it opens fresh."
 }
@@ -76,8 +86,6 @@ pub fn typed_number(digits: Str) -> Text {
 }
 
 pub const not_saved = "not saved"
-
-pub const started_over = "The slab was started over. Until you quit, u takes that back."
 
 // This is for a screen that's too small for the whole question.
 pub const started_over_briefly = "The slab was started over."

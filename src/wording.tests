@@ -163,5 +163,5 @@ test "any message that isn't a hint fits" (
 
   check_fits(no_such_slab)
   check_fits(not_explained)
-  check_fits(started_over)
+  check_fits(notice(:started_over, crossroads()[0]))
 }
