@@ -2,7 +2,6 @@
 import ./cursor { Cursor }
 import ./following
 import ./hints { Hint }
-import ./order
 import ./quarry { SlabNumber }
 import ./record { Loss, Record }
 import ./rules
@@ -165,9 +164,7 @@ pub fn Game.act(edit self, action: Action) {
 
   before = Snapshot { tracing: @tracing, selected: @selected }
   was_started_over = @is_started_over()
-  @notice = none
   @dance_ticks = 0
-  if action is not :move(_) { @hint = none }
   @apply(action) catch refusal { @notice = :refused(refusal) }
 
   is_changed = @tracing != before.tracing
@@ -176,9 +173,11 @@ pub fn Game.act(edit self, action: Action) {
   if @tracing.is_explained() { @has_star = true }
 }
 
+// A hint or a notice has to end before what it speaks of changes. That's done once, here, and the
+// helpers that change trails are given just those, so that Game's claims don't concern them.
 fn Game.apply(edit self, action: Action) {
-  proved require action is :move(_) or @hint is none
-  proved require @notice is none
+  @notice = none
+  if action is not :move(_) { @hint = none }
 
   match action {
     :move(heading) => @cursor = @cursor.moved(@tracing.slab, heading)
@@ -186,129 +185,96 @@ fn Game.apply(edit self, action: Action) {
       @selected = (@selected + places).floor_mod(@tracing.trails.size)
       @go_to_trail_end()
     }
-    :link(end) => @link(end)
-    :follow => @follow()
-    :unlink_last => @unlink_last()
-    :cut => @cut()
-    :take_trail => @take_trail()
-    :arrive_later(places) => @arrive_at(@selected + places)
-    :start_over => @start_over()
-    :undo => @undo()
-    :hint => @give_hint()
+    :link(end) => link(edit @tracing, @selected, end, @cursor)
+    :follow => {
+      outcome = following.follow(edit @tracing, @selected)
+      @notice = :followed(outcome)
+      @go_to_stop(outcome)
+    }
+    :unlink_last => {
+      unlink_last(edit @tracing, @selected)
+      @go_to_trail_end()
+    }
+    :cut => cut(edit @tracing, @cursor)
+    :take_trail => take_trail(edit @tracing, @selected, @cursor)
+    :arrive_later(places) => if 0 <= @selected + places < @tracing.trails.size {
+      @tracing.swap_arrivals(@selected, @selected + places)
+      @selected += places
+    }
+    :start_over => {
+      @tracing = Tracing.new(@tracing.slab)
+      @selected = 0
+    }
+    :undo => {
+      last = @past.pop() else fail Refusal.nothing_to_undo
+      @tracing = last.tracing
+      @selected = last.selected
+    }
+    :hint => {
+      hint = hints.hint(@tracing, @selected)
+      if hint.subject(@tracing.trails) is some(print) { @go_to(print) }
+      @hint = hint
+    }
   }
 }
+
+fn Game.go_to(edit self, print: Print) { @cursor = Cursor.on(@tracing.slab, print) }
 
 fn Game.go_to_trail_end(edit self) {
-  if @trail().prints.last() is some(last) { @cursor = Cursor.on(@tracing.slab, last) }
+  if @trail().prints.last() is some(last) { @go_to(last) }
 }
 
-fn Game.link(edit self, end: End) {
-  proved require @hint is none
-
-  print = @print_at_cursor() else fail Refusal.no_print
-  if @tracing.owner(print) is some(owner) {
-    fail Refusal.taken(@tracing.trails[owner.place].animal.species)
-  }
-
-  _ = @tracing.link(@selected, end, print)
-}
-
-fn Game.follow(edit self) {
-  proved require @hint is none
-
-  outcome = following.follow(edit @tracing, @selected)
-  @notice = :followed(outcome)
+fn Game.go_to_stop(edit self, outcome: following.Outcome) {
   if outcome.stop is :two_fit(top) {
-    @cursor = Cursor.on(@tracing.slab, top)
+    @go_to(top)
   } else if outcome.linked_count > 0 {
     @go_to_trail_end()
   }
 }
 
-fn Game.unlink_last(edit self) {
-  proved require @hint is none
+fn link(edit account: Tracing, place: Size, end: End, at: Cursor) {
+  print = at.print(account.slab) else fail Refusal.no_print
+  if account.owner(print) is some(owner) {
+    fail Refusal.taken(account.trails[owner.place].animal.species)
+  }
 
-  size = @trail().prints.size
-  if size == 0 { fail Refusal.empty_trail }
-  @tracing.trim(@selected, 0, size - 1)
-  @go_to_trail_end()
+  _ = account.link(place, end, print)
 }
 
-fn Game.owner_at_cursor(self) -> tracing.Owner {
-  print = @print_at_cursor() else fail Refusal.no_print
-  @tracing.owner(print) else fail Refusal.not_in_a_trail
+fn unlink_last(edit account: Tracing, place: Size) {
+  size = account.trails[place].prints.size
+  if size == 0 { fail Refusal.empty_trail }
+  account.trim(place, 0, size - 1)
+}
+
+fn owner_at(account: Tracing, at: Cursor) -> tracing.Owner {
+  print = at.print(account.slab) else fail Refusal.no_print
+  account.owner(print) else fail Refusal.not_in_a_trail
 }
 
 // Frees the print at the cursor and those after it. A trail's first print comes off alone, since it
 // may have just been linked there by mistake.
-fn Game.cut(edit self) {
-  proved require @hint is none
-
-  owner = @owner_at_cursor()
+fn cut(edit account: Tracing, at: Cursor) {
+  owner = owner_at(account, at)
   if owner.at == 0 {
-    @tracing.trim(owner.place, 1, @tracing.trails[owner.place].prints.size)
+    account.trim(owner.place, 1, account.trails[owner.place].prints.size)
   } else {
-    @tracing.trim(owner.place, 0, owner.at)
+    account.trim(owner.place, 0, owner.at)
   }
 }
 
-fn Game.take_trail(edit self) {
-  proved require @hint is none
-
-  owner = @owner_at_cursor()
-  if owner.place == @selected { fail Refusal.own_trail }
-  @tracing.swap_trails(@selected, owner.place)
-}
-
-fn Game.arrive_at(edit self, place: Int) {
-  proved require @hint is none
-
-  if 0 <= place < @tracing.trails.size {
-    @tracing.swap_arrivals(@selected, place)
-    @selected = place
-  }
-}
-
-fn Game.start_over(edit self) {
-  proved require @hint is none
-
-  @tracing = Tracing.new(@tracing.slab)
-  @selected = 0
-}
-
-fn Game.undo(edit self) {
-  proved require @hint is none and @notice is none
-
-  last = @past.pop() else fail Refusal.nothing_to_undo
-  @tracing = last.tracing
-  @selected = last.selected
-}
-
-// If the hint is about one print, the cursor goes there.
-fn Game.give_hint(edit self) {
-  hint = hints.hint(@tracing, @selected)
-  trails = @tracing.trails
-  subject: Print? = match hint {
-    :bad_print(place, at, _) => trails[place].prints[at]
-    :circle(places) => order.stamp(trails[places[0]], trails[places[1]])
-    :too_long(place) => trails[place].prints.last()
-    :misplaced(pair) => pair.top
-    :not_begun | :next_print(_) | :finished => none
-  }
-
-  if subject is some(print) { @cursor = Cursor.on(@tracing.slab, print) }
-  @hint = hint
+fn take_trail(edit account: Tracing, place: Size, at: Cursor) {
+  owner = owner_at(account, at)
+  if owner.place == place { fail Refusal.own_trail }
+  account.swap_trails(place, owner.place)
 }
 
 // A hint's words for "this print" and "here" mean the one that it took the cursor to. Returns that
 // print if the cursor has left it since, so that it can be marked.
 pub fn Game.marked_print(self) -> Print? {
-  subject = match try @hint {
-    :bad_print(place, at, _) => @tracing.trails[place].prints[at]
-    :misplaced(pair) => pair.top
-    :circle(_) | :too_long(_) | :not_begun | :next_print(_) | :finished => return none
-  }
-
+  shown = try @hint
+  if shown is not :bad_print(_, _, _) | :misplaced(_) { return none }
+  subject = shown.subject(@tracing.trails)
   if @print_at_cursor() == subject { none } else { subject }
 }
 

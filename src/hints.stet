@@ -115,6 +115,17 @@ pub type Hint =
   | next_print(List<RuledOut>)
   | finished
 
+// Returns the one print that a hint is about, if there is one. It was given for these trails.
+pub fn Hint.subject(self, trails: [Trail]) -> Print? {
+  match self {
+    :bad_print(place, at, _) => trails[place].prints[at]
+    :circle(places) => order.stamp(trails[places[0]], trails[places[1]])
+    :too_long(place) => trails[place].prints.last()
+    :misplaced(pair) => pair.top
+    :not_begun | :next_print(_) | :finished => none
+  }
+}
+
 // What each hint says of the trails.
 pub spec fn is_true(given: Hint, trails: [Trail], selected: Size) -> Bool {
   selected < trails.size and match given {
