@@ -1,11 +1,14 @@
 import random
 import system { FakeDisk }
+import extra/tui
 import ./dance
 import ./game { Action }
 import ./player { Player, link, message }
 import ./quarry { SlabNumber }
 import ./screen { Screen }
 import ./slab
+import ./stage
+import ./wording
 
 test "every print is on the screen, even one that's covered" {
   var player = Player.new(each(1, 7))

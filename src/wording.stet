@@ -4,6 +4,7 @@ import ./dance { Figure }
 import ./following { Outcome }
 import ./game { Game, Notice, Refusal }
 import ./hints { Hint, Objection, RuledOut }
+import ./layout
 import ./record { Loss }
 import ./slab { Print, Step, Trail, Turn, step_between }
 
@@ -87,9 +88,6 @@ pub fn typed_number(digits: Str) -> Text {
 
 pub const not_saved = "not saved"
 
-// This is for a screen that's too small for the whole question.
-pub const started_over_briefly = "The slab was started over."
-
 pub fn quit_question(is_saved: Bool, is_started_over: Bool) -> Text {
   var question = "Quit?"
   if is_started_over {
@@ -99,6 +97,12 @@ pub fn quit_question(is_saved: Bool, is_started_over: Bool) -> Text {
   if not is_saved { question.add(" What couldn't be saved will be lost.") }
   question
 }
+
+// These are for a screen that's too small for the game.
+pub const needs_room = "The slab needs {layout.min_columns} by {layout.min_rows}."
+pub const enlarge = "Enlarge the window."
+pub const quit_question_briefly = "Press y to quit."
+pub const started_over_briefly = "The slab was started over."
 
 pub const not_explained = "Every print is in a trail, but the slab isn't explained yet. Is the order of arrival right? Press h for a hint."
 
