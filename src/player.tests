@@ -5,9 +5,10 @@ import system { FakeDisk, FakeEnv }
 import extra/term_ui as ui
 import extra/tui { Frame }
 import ./app { App }
-import ./cursor
 import ./game { Game }
+import ./places { Place }
 import ./quarry { SlabNumber }
+import ./screen { Screen }
 import ./slab
 import ./solver
 import ./stage
@@ -51,16 +52,7 @@ pub fn Player.press(edit self, keys: Str) -> Frame {
 
 // Walks the cursor to a print, by keys.
 pub fn Player.go_to(edit self, print: slab.Print) -> Frame {
-  target = cursor.Cursor.on(@game().tracing.slab, print)
-  while @game().cursor.spot.column < target.spot.column { _ = @press("d") }
-  while @game().cursor.spot.column > target.spot.column { _ = @press("a") }
-  while @game().cursor != target {
-    is_above =
-      (@game().cursor.spot.row, @game().cursor.is_beneath) < (target.spot.row, target.is_beneath)
-    _ = @press(if is_above { "s" } else { "w" })
-  }
-
-  @press("")
+  @press(places.route(@game().tracing.slab, @game().cursor, print).map(places.move_key).join(""))
 }
 
 // Goes to some print, presses a few keys at random, and returns what's shown then.
@@ -76,6 +68,28 @@ pub fn Player.truth(self) -> List<slab.Trail> { solver.explanations(@game().trac
 
 pub fn Player.choose(edit self, species: slab.Species) {
   while @game().trail().animal.species != species { _ = @press("\t") }
+}
+
+pub fn Player.press_on(edit self, place: Place, key: Str) {
+  _ = @go_to(place.print(@game().tracing.slab))
+  _ = @press(key)
+}
+
+pub fn Player.link(edit self, species: slab.Species, trail: [Place]) {
+  @choose(species)
+  for place in trail { @press_on(place, " ") }
+}
+
+pub fn Player.place_of(self, print: slab.Print) -> Place { Place.of(@game().tracing.slab, print) }
+
+// Returns the chosen animal's trail.
+pub fn Player.trail(self) -> List<Place> { @game().trail().prints.map(print => @place_of(print)) }
+
+// Returns the print that the screen shows the cursor on.
+pub fn Player.cursor(edit self) -> Place {
+  marks = Screen(@press("")).marks()
+  mark = marks.first_where(it => it.style.reverse) else panic("the cursor is on bare rock")
+  @place_of(mark.print)
 }
 
 // Selects a trail's animal, and links the first prints of that trail.
@@ -113,26 +127,6 @@ pub fn Player.watch(edit self, ticks: Int) -> Frame {
   }
 
   @press("")
-}
-
-// A column and a row, with (1, 1) at the top left.
-pub type Place = at(Int, Int) | top(Int, Int) | beneath(Int, Int)
-
-pub fn place_of(player: Player, print: slab.Print) -> Place {
-  (column, row) = (print.spot.column + 1, print.spot.row + 1)
-  if print.is_on_top { return :top(column, row) }
-  if player.game().tracing.slab.is_stacked(print.spot) { return :beneath(column, row) }
-  :at(column, row)
-}
-
-pub fn link(edit player: Player, species: slab.Species, places: [Place]) {
-  player.choose(species)
-  prints = player.game().tracing.slab.prints
-  for place in places {
-    print = prints.first_where(it => place_of(player, it) == place) else panic("no print is there")
-    _ = player.go_to(print)
-    _ = player.press(" ")
-  }
 }
 
 pub fn message(frame: Frame) -> Text {

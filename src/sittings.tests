@@ -3,12 +3,11 @@ import file_details
 import io
 import extra/tui { Frame }
 import server/scenarios { HostProcess, main_host, read_file_bytes, start_command, wait, write_file }
-import ./cursor { Cursor }
 import ./main as program
+import ./places { Place, dasher_start, keys_to, keys_to_link, tallneck_start }
 import ./player { message }
-import ./quarry { SlabNumber }
 import ./screen { Screen, shelf_lines }
-import ./slab { Species, Spot }
+import ./slab { Species }
 
 fn on_new_machine(scene: fn()) {
   scenarios.run(program.main, autostart: false, settings: ["XDG_STATE_HOME=state"], scene)
@@ -36,24 +35,6 @@ fn quit(game: HostProcess) {
   expect game.wait_for_exit(1s) == 0 and not game.terminal_output().contains("To come back")
 }
 
-// Returns the keys that link the top print at each spot, with (1, 1) at the top left.
-fn links(number: SlabNumber, spots: [(Int, Int)]) -> Text {
-  jumble = quarry.dig(number)
-  var keys = ""
-  for (column, row) in spots {
-    keys.add("a".repeat(11) + "w".repeat(18) + "d".repeat(column - 1))
-    var at = Cursor { spot: Spot { column: column - 1, row: 0 } }
-    while at.spot.row < row - 1 {
-      at = at.moved(jumble, :south)
-      keys.add("s")
-    }
-
-    keys.add(" ")
-  }
-
-  keys
-}
-
 // Closes the guide first.
 const explain_first_slab = [
   " \t\t[[ssssssss w dd w dd w dd w dd w dds ww ",
@@ -76,7 +57,7 @@ fn choose(game: HostProcess, species: Species) {
 fn begin_tallneck() {
   game = start("")
   expect shows(game, "", "Long ago")
-  _ = press(game, " \t\t{links(1, [(2, 9), (2, 8), (4, 8)])}[")
+  _ = press(game, " \t\t{keys_to_link(1, tallneck_start)}[")
   quit(game)
 }
 
@@ -86,8 +67,8 @@ test "trails and their order come back, without the guide or the undo" with scen
     game = start("")
     expect cards(press(game, "")) == ["Dasher 0/8", "Tallneck 3/12", "Hornface 0/10"]
     expect message(press(game, "u")) == "There's nothing to undo."
-    for at, spot in [(2, 9), (2, 8), (4, 8)] {
-      expect shows(game, links(1, [spot]).trim_end(), "It's print {at + 1} of Tallneck's trail.")
+    for at, place in tallneck_start {
+      expect shows(game, keys_to(1, place), "It's print {at + 1} of Tallneck's trail.")
     }
   })
 }
@@ -96,8 +77,16 @@ test "a wrong link comes back after a kill, and its hint doesn't" with scenarios
   on_new_machine(() => {
     killed = start("5")
     choose(killed, :mudpup)
-    spots = [(11, 3), (9, 3), (9, 4), (7, 6), (5, 6), (5, 7), (3, 9)]
-    hint = message(press(killed, "{links(5, spots)}h"))
+    trail: List<Place> = [
+      :at(11, 3),
+      :at(9, 3),
+      :top(9, 4),
+      :at(7, 6),
+      :top(5, 6),
+      :at(5, 7),
+      :at(3, 9),
+    ]
+    hint = message(press(killed, "{keys_to_link(5, trail)}h"))
     wait(700ms)
     killed.signal(:kill)
 
@@ -108,7 +97,7 @@ test "a wrong link comes back after a kill, and its hint doesn't" with scenarios
     expect message(press(game, "h")) == hint and hint.starts_with("Stride: ")
 
     // The cursor is at (3, 9), since going there changes nothing.
-    expect press(game, "").runs() == press(game, links(5, [(3, 9)]).trim_end()).runs()
+    expect press(game, "").runs() == press(game, keys_to(5, :at(3, 9))).runs()
   })
 }
 
@@ -132,11 +121,11 @@ test "the shelf opens a row or a number" with scenarios {
   on_new_machine(() => {
     game = start("2")
     choose(game, :dasher)
-    _ = press(game, "{links(2, [(1, 9), (3, 7)])}nnn")
+    _ = press(game, "{keys_to_link(2, [:at(1, 9), :at(3, 7)])}nnn")
     expect shelf_lines(press(game, "l")) == ["The shelf: 0 stars", "Slab 2 2/37", "▶ Slab 5 0/49"]
     expect shows(game, "\x1b[A\r", "No. 2\n")
-    expect shows(game, "u{links(2, [(1, 9)]).trim_end()}", "It's print 1 of Dasher's trail.")
-    expect not shows(game, links(2, [(3, 7)]).trim_end(), "It's print")
+    expect shows(game, "u{keys_to(2, :at(1, 9))}", "It's print 1 of Dasher's trail.")
+    expect not shows(game, keys_to(2, :at(3, 7)), "It's print")
     expect shows(game, "l24\r", "No. 24")
     expect shows(game, "l0\r", "No slab has that number.")
     expect not shows(game, "9223372036854775808", "No slab has that number.")
@@ -163,13 +152,13 @@ test "on one slab the last change wins, and the other window's star stays" with 
     wait(1s)
     expect shows(first, explain_first_slab, "The slab is explained!")
     wait(2s)
-    _ = press(second, " {links(1, [(10, 1)])}")
+    _ = press(second, " {keys_to_link(1, [:at(10, 1)])}")
     quit(second)
     quit(first)
 
     game = start("")
     expect cards(press(game, "")) == ["Dasher 1/8", "Hornface 0/10", "Tallneck 0/12"]
-    expect shows(game, links(1, [(10, 1)]).trim_end(), "It's print 1 of Dasher's trail.")
+    expect shows(game, keys_to(1, :at(10, 1)), "It's print 1 of Dasher's trail.")
     expect shelf_lines(press(game, "l")) == ["The shelf: 1 star", "▶ Slab 1 1/30 ★"]
   })
 }
@@ -190,12 +179,12 @@ test "files that are cut in half are reported, and set aside" with scenarios {
     fresh = start("")
     expect cards(press(fresh, "")) == ["Dasher 0/8", "Hornface 0/10", "Tallneck 0/12"]
     expect shows(fresh, "", "What was kept for this slab is damaged")
-    _ = press(fresh, links(1, [(10, 1)]))
+    _ = press(fresh, keys_to_link(1, [:at(10, 1)]))
     quit(fresh)
 
     game = start("")
     expect not shows(game, "", "damaged")
-    expect shows(game, links(1, [(10, 1)]).trim_end(), "It's print 1 of Dasher's trail.")
+    expect shows(game, keys_to(1, :at(10, 1)), "It's print 1 of Dasher's trail.")
     expect halves.size == 2 and halves.all(half => kept_files().values().has(half))
   })
 }
@@ -206,14 +195,14 @@ test "play goes on while nothing can be saved, and all is saved once it can be" 
     game = start("2")
     expect not shows(game, "", "What was kept")
     choose(game, :dasher)
-    expect shows(game, links(2, [(1, 9)]), "not saved") and shows(game, "q", "Quit?")
+    expect shows(game, keys_to_link(2, [:at(1, 9)]), "not saved") and shows(game, "q", "Quit?")
     expect shows(game, "n", "not saved")
     main_host().edit_disk(disk => {
       _ = disk.files.swap_remove("state")
       disk.folders["state"] = true
     })
 
-    expect not shows(game, links(2, [(3, 7)]), "not saved")
+    expect not shows(game, keys_to_link(2, [:at(3, 7)]), "not saved")
     quit(game)
     expect cards(press(start(""), "")).any(card => card.starts_with("Dasher 2/"))
   })
@@ -223,7 +212,7 @@ test "a kill, a power cut or a failing disk during a save damages nothing" with 
   on_new_machine(() => {
     begin_tallneck()
     game = start("")
-    keys = links(1, [(10, 1)])
+    keys = keys_to_link(1, [:at(10, 1)])
     _ = press(game, keys.trim_end())
     simulate(() => {
       game.type_text(" ")
@@ -243,7 +232,7 @@ test "a kill, a power cut or a failing disk during a save damages nothing" with 
 fn lay_tallneck() {
   game = start("1")
   if shows(game, "", "Long ago") { _ = press(game, " ") }
-  expect shows(game, "\t\t{links(1, [(2, 9), (2, 8), (4, 8)])}f", "11/12")
+  expect shows(game, "\t\t{keys_to_link(1, tallneck_start)}f", "11/12")
   quit(game)
 }
 
@@ -269,7 +258,7 @@ test "trails on a disk that comes late are set aside, and can be brought back" w
     game = start("1")
     expect shows(game, "", "couldn't be read") and not shows(game, "", "Long ago")
     rename("state/away", "state/disk")
-    _ = press(game, links(1, [(10, 1), (10, 3)]))
+    _ = press(game, keys_to_link(1, [:at(10, 1), :at(10, 3)]))
     quit(game)
     expect kept_cards() == ["Dasher 2/8", "Hornface 0/10", "Tallneck 0/12"]
     expect set_aside_paths() == ["state/disk/slab-1.damaged-1"]
@@ -290,7 +279,8 @@ test "a file that comes back in place of a broken link is set aside, and its sta
     make_link("nowhere", "state/footprints/slab-1")
 
     game = start("1")
-    expect shows(game, "", "couldn't be read") and shows(game, links(1, [(10, 1)]), "not saved")
+    expect shows(game, "", "couldn't be read")
+      and shows(game, keys_to_link(1, [:at(10, 1)]), "not saved")
     rename("away", "state/footprints/slab-1")
     quit(game)
     expect shelf_lines(press(start(""), "l")) == ["The shelf: 1 star", "▶ Slab 1 1/30 ★"]
@@ -306,7 +296,7 @@ test "a window that has passed a slab comes back to another's work on it" with s
     expect shelf_lines(press(game, "l")) == ["The shelf: 0 stars", "Slab 1 11/30", "▶ Slab 2 0/37"]
     expect shows(game, "\x1b", "No. 2") and cards(press(game, "p")).has("Tallneck 11/12")
     expect message(press(game, "u")) == "There's nothing to undo."
-    _ = press(game, links(1, [(10, 1)]))
+    _ = press(game, keys_to_link(1, [:at(10, 1)]))
     quit(game)
     expect kept_cards() == ["Dasher 1/8", "Hornface 0/10", "Tallneck 11/12"]
   })
@@ -315,7 +305,7 @@ test "a window that has passed a slab comes back to another's work on it" with s
 test "a slab is as it was left, until another window explains it" with scenarios {
   on_new_machine(() => {
     game = start("1")
-    hinted = press(game, " {links(1, [(10, 1)])}h")
+    hinted = press(game, " {keys_to_link(1, [:at(10, 1)])}h")
     expect message(hinted).contains("could come next for Dasher") and shows(game, "n", "No. 2")
     expect press(game, "p").runs() == hinted.runs() and shows(game, "n", "No. 2")
 
@@ -351,7 +341,7 @@ test "a line feed is Enter, unless it follows a carriage return" with scenarios 
     opened = press(start("5"), "l24{enter}")
     expect opened.text().contains("No. 24")
       and cards(opened).count(card => card.contains(" 0/")) == 5
-    expect cards(press(start("1"), " {links(1, [(10, 1)]).trim_end()}\n")).has("Dasher 1/8")
+    expect cards(press(start("1"), " {keys_to(1, :at(10, 1))}\n")).has("Dasher 1/8")
   })
 }
 
@@ -371,7 +361,7 @@ test "a file that's damaged while its slab is left is set aside under the first 
     with scenarios {
   on_new_machine(() => {
     game = start("1")
-    left = press(game, " {links(1, [(10, 1)])}")
+    left = press(game, " {keys_to_link(1, [:at(10, 1)])}")
     _ = press(game, "n")
     write_file("state/footprints/slab-1", "torn")
     write_file("state/footprints/slab-1.damaged-1", "one")
@@ -380,7 +370,7 @@ test "a file that's damaged while its slab is left is set aside under the first 
     expect holds("slab-1", "torn") and set_aside_paths().size == 2
     expect holds("slab-1.damaged-1", "one") and holds("slab-1.damaged-3", "three")
 
-    _ = press(game, links(1, [(10, 3)]))
+    _ = press(game, keys_to_link(1, [:at(10, 3)]))
     quit(game)
     expect holds("slab-1.damaged-2", "torn") and set_aside_paths().size == 3
     expect holds("slab-1.damaged-1", "one") and holds("slab-1.damaged-3", "three")
@@ -412,7 +402,7 @@ test "trails on a disk that comes late aren't set aside once they've been shown"
     expect not shown.text().contains("couldn't be read") and not shown.text().contains("not saved")
     expect cards(shown).has("Tallneck 11/12")
 
-    _ = press(game, links(1, [(10, 1)]))
+    _ = press(game, keys_to_link(1, [:at(10, 1)]))
     quit(game)
     expect set_aside_paths().is_empty()
     expect kept_cards() == ["Dasher 1/8", "Hornface 0/10", "Tallneck 11/12"]
@@ -422,7 +412,7 @@ test "trails on a disk that comes late aren't set aside once they've been shown"
 test "a message outlasts a look at the guide, the shelf and another slab" with scenarios {
   on_new_machine(() => {
     game = start("1")
-    _ = press(game, " {links(1, [(10, 1), (10, 3), (9, 3)])}")
+    _ = press(game, " {keys_to_link(1, dasher_start)}")
     for (key, said) in [
       ("f", "Linked 5 prints. Dasher's trail has all its prints."),
       ("t", "That's its own trail already."),
@@ -452,7 +442,8 @@ test "a c that only chooses the first animal changes nothing" with scenarios {
 test "a slab that comes back with another window's work is no longer started over" with scenarios {
   on_new_machine(() => {
     game = start("1")
-    expect shows(game, " {links(1, [(10, 1)])}c", "started over") and shows(game, "n", "No. 2")
+    expect shows(game, " {keys_to_link(1, [:at(10, 1)])}c", "started over")
+      and shows(game, "n", "No. 2")
     lay_tallneck()
     expect cards(press(game, "p")).has("Tallneck 11/12") and not shows(game, "", "started over")
     quit(game)

@@ -3,7 +3,7 @@ import system { FakeDisk }
 import extra/tui
 import ./dance
 import ./game { Action }
-import ./player { Player, link, message }
+import ./player { Player, message }
 import ./quarry { SlabNumber }
 import ./screen { Screen }
 import ./slab
@@ -407,11 +407,11 @@ test "q says why it asks after c, even on a screen that's too small" {
 
 test "a hint goes round a circle of five animals, and shows its last word" {
   var player = Player.new(38)
-  link(edit player, :tallneck, [:beneath(3, 5), :at(4, 5), :top(4, 3)])
-  link(edit player, :mudpup, [:beneath(4, 3), :top(5, 2)])
-  link(edit player, :waddler, [:beneath(5, 2), :top(2, 2)])
-  link(edit player, :sailback, [:top(8, 6), :at(7, 6), :at(6, 5), :at(3, 2), :beneath(2, 2)])
-  link(edit player, :hornface, [:top(3, 5), :at(4, 4), :at(6, 6), :beneath(8, 6)])
+  player.link(:tallneck, [:beneath(3, 5), :at(4, 5), :top(4, 3)])
+  player.link(:mudpup, [:beneath(4, 3), :top(5, 2)])
+  player.link(:waddler, [:beneath(5, 2), :top(2, 2)])
+  player.link(:sailback, [:top(8, 6), :at(7, 6), :at(6, 5), :at(3, 2), :beneath(2, 2)])
+  player.link(:hornface, [:top(3, 5), :at(4, 4), :at(6, 6), :beneath(8, 6)])
   hint = message(player.press("h"))
   for trail in player.game().tracing.trails {
     expect hint.contains("treads on {wording.name(trail)}")
