@@ -1,15 +1,7 @@
 // Follows gaits with f on real slabs, by keys, and reads the screen.
-import extra/tui { Frame }
 import ./places { dasher_start, tallneck_start }
-import ./player { Player, message }
-import ./screen { Screen, shelf_lines }
-
-fn chosen_card(frame: Frame) -> Text {
-  cards = Screen(frame).cards()
-  card = cards.first_where(it => it.is_selected) else panic("no card is chosen")
-  check = if card.is_checked { " ✓" } else { "" }
-  "{card.animal.species.title} {card.linked}/{card.animal.print_count}{check}"
-}
+import ./player { Player }
+import ./screen { chosen_card, message, shelf_lines }
 
 test "f finishes a trail, and one u takes it all back, even after a second f" {
   var player = Player.new(1)

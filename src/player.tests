@@ -128,7 +128,3 @@ pub fn Player.watch(edit self, ticks: Int) -> Frame {
 
   @press("")
 }
-
-pub fn message(frame: Frame) -> Text {
-  frame.text().lines()[21..23].map(line => line.trim()).join(" ").trim()
-}

@@ -155,6 +155,23 @@ pub fn Screen.cards(self) -> List<Card> {
   found
 }
 
+// Such as "Dasher 8/8 ✓".
+fn Card.summary(self) -> Text {
+  "{@animal.species.title} {@linked}/{@animal.print_count}{if @is_checked { " ✓" } else { "" }}"
+}
+
+pub fn cards(frame: Frame) -> List<Text> { Screen(frame).cards().map(card => card.summary()) }
+
+pub fn chosen_card(frame: Frame) -> Text {
+  shown = Screen(frame).cards()
+  (shown.first_where(card => card.is_selected) else panic("no card is chosen")).summary()
+}
+
+// Returns the two rows for messages as one line. The frame has to be 80 by 24.
+pub fn message(frame: Frame) -> Text {
+  frame.text().lines()[21..23].map(line => line.trim()).join(" ").trim()
+}
+
 // Returns the shelf's heading and then its rows, with one space between words.
 pub fn shelf_lines(frame: Frame) -> List<Text> {
   frame.text()

@@ -1,5 +1,5 @@
-import ./player { Player, message }
-import ./screen { shelf_lines }
+import ./player { Player }
+import ./screen { message, shelf_lines }
 
 test "the shelf lists what this sitting has done, whether or not it could be saved" {
   var player = if each(true, false) { Player.new(1) } else { Player.with_full_disk(1) }

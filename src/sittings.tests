@@ -5,8 +5,7 @@ import extra/tui { Frame }
 import server/scenarios { HostProcess, main_host, read_file_bytes, start_command, wait, write_file }
 import ./main as program
 import ./places { Place, dasher_start, keys_to, keys_to_link, tallneck_start }
-import ./player { message }
-import ./screen { Screen, shelf_lines }
+import ./screen { cards, chosen_card, message, shelf_lines }
 import ./slab { Species }
 
 fn on_new_machine(scene: fn()) {
@@ -42,30 +41,27 @@ const explain_first_slab = [
   "\taawwwwww ss a aass aw aa w aaww ",
 ].join("")
 
-fn cards(frame: Frame) -> List<Text> {
-  Screen(frame)
-    .cards()
-    .map(card => "{card.animal.species.title} {card.linked}/{card.animal.print_count}")
-}
-
 fn choose(game: HostProcess, species: Species) {
-  while not Screen(press(game, "\t"))
-    .cards()
-    .any(card => card.is_selected and card.animal.species == species) {}
+  while not chosen_card(press(game, "\t")).starts_with(species.title) {}
 }
 
-fn begin_tallneck() {
-  game = start("")
-  expect shows(game, "", "Long ago")
-  _ = press(game, " \t\t{keys_to_link(1, tallneck_start)}[")
+// A whole sitting on slab 1, which gives Tallneck 11 of its 12 prints.
+fn lay_tallneck(then_press: Str = "") {
+  game = start("1")
+  if shows(game, "", "Long ago") { _ = press(game, " ") }
+  expect shows(game, "\t\t{keys_to_link(1, tallneck_start)}f{then_press}", "11/12")
   quit(game)
+}
+
+test "a first sitting with no number begins at the guide" with scenarios {
+  on_new_machine(() => { expect shows(start(""), "", "Long ago") })
 }
 
 test "trails and their order come back, without the guide or the undo" with scenarios {
   on_new_machine(() => {
-    begin_tallneck()
+    lay_tallneck(then_press: "[")
     game = start("")
-    expect cards(press(game, "")) == ["Dasher 0/8", "Tallneck 3/12", "Hornface 0/10"]
+    expect cards(press(game, "")) == ["Dasher 0/8", "Tallneck 11/12", "Hornface 0/10"]
     expect message(press(game, "u")) == "There's nothing to undo."
     for at, place in tallneck_start {
       expect shows(game, keys_to(1, place), "It's print {at + 1} of Tallneck's trail.")
@@ -172,7 +168,7 @@ fn kept_files() -> Map<Text, List<u8>> {
 
 test "files that are cut in half are reported, and set aside" with scenarios {
   on_new_machine(() => {
-    begin_tallneck()
+    lay_tallneck(then_press: "[")
     for path, whole in kept_files() { write_file(path, whole[..whole.size / 2]) }
     halves = kept_files().values()
 
@@ -210,7 +206,7 @@ test "play goes on while nothing can be saved, and all is saved once it can be" 
 
 test "a kill, a power cut or a failing disk during a save damages nothing" with scenarios {
   on_new_machine(() => {
-    begin_tallneck()
+    lay_tallneck(then_press: "[")
     game = start("")
     keys = keys_to_link(1, [:at(10, 1)])
     _ = press(game, keys.trim_end())
@@ -224,16 +220,9 @@ test "a kill, a power cut or a failing disk during a save damages nothing" with 
     game.signal(:kill)
     shown = press(start("1"), "")
     expect not shown.text().contains("What was kept")
-    expect cards(shown)[1..] == ["Tallneck 3/12", "Hornface 0/10"]
+    expect cards(shown)[1..] == ["Tallneck 11/12", "Hornface 0/10"]
     expect cards(shown)[0] == "Dasher 1/8" or (cards(shown)[0] == "Dasher 0/8" and not was_saved)
   })
-}
-
-fn lay_tallneck() {
-  game = start("1")
-  if shows(game, "", "Long ago") { _ = press(game, " ") }
-  expect shows(game, "\t\t{keys_to_link(1, tallneck_start)}f", "11/12")
-  quit(game)
 }
 
 // Returns slab 1's cards, as a new sitting shows them.
@@ -353,7 +342,7 @@ test "Enter on the open slab's row takes up another window's work, and Esc doesn
     expect shelf_lines(press(game, "l")) == ["The shelf: 0 stars", "▶ Slab 1 11/30"]
     expect cards(press(game, "\x1b")).has("Tallneck 0/12")
     shown = press(game, "l\r")
-    expect cards(shown).has("Tallneck 11/12") and shown.text().contains("▶ 1 Dasher")
+    expect cards(shown).has("Tallneck 11/12") and chosen_card(shown) == "Dasher 0/8"
   })
 }
 

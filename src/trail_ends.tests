@@ -1,7 +1,7 @@
 // What the cards and the hints say about the two ends of a trail, played by keys.
 import ./places { Place }
-import ./player { Player, message }
-import ./screen { Card, Screen }
+import ./player { Player }
+import ./screen { Screen, chosen_card, message }
 import ./slab { Species }
 
 // Links these prints on a fresh slab.
@@ -9,10 +9,6 @@ fn playing(number: Int, species: Species, trail: [Place]) -> Player {
   var player = Player.new(number)
   player.link(species, trail)
   player
-}
-
-fn Player.card(edit self) -> Card {
-  Screen(@press("")).cards().first_where(card => card.is_selected) else panic("none is selected")
 }
 
 // Asks for a hint, and returns where the cursor goes and what's said.
@@ -31,8 +27,7 @@ test "a trail that stops in the middle of the slab has no ✓, and a hint goes t
     :at(5, 7),
     :at(3, 9),
   ])
-  card = player.card()
-  expect card.linked == 7 and card.animal.print_count == 7 and not card.is_checked
+  expect chosen_card(player.press("")) == "Mudpup 7/7"
   expect player.ask()
     == (
       :at(3, 9),
@@ -55,7 +50,7 @@ test "a trail that begins in the middle is faulted at its first print, whichever
     :at(3, 9),
     :at(1, 9),
   ])
-  expect not player.card().is_checked
+  expect chosen_card(player.press("")) == "Mudpup 7/7"
   player.choose(:sailback)
   expect player.ask()
     == (
@@ -78,7 +73,7 @@ test "ends that lie along the edges can both fail, and then a hint takes the fir
     :at(1, 8),
     :beneath(2, 9),
   ])
-  expect not player.card().is_checked
+  expect chosen_card(player.press("")) == "Mudpup 11/11"
   expect player.ask()
     == (
       :at(12, 3),
@@ -91,7 +86,8 @@ test "README.md's example of a wrong trail still gets a ✓" {
   trail = player.truth().first_where(it => it.animal.species is :tallneck) else panic("it's there")
   _ = player.trace(trail, trail.prints.size - 1)
   player.press_on(:top(12, 3), " ")
-  expect player.card().is_checked and player.place_of(trail.prints[11]) == :beneath(12, 3)
+  expect chosen_card(player.press("")) == "Tallneck 12/12 ✓"
+    and player.place_of(trail.prints[11]) == :beneath(12, 3)
   expect player.ask().1.starts_with("Tallneck's trail has all its prints, and no conflict.")
 }
 
@@ -108,7 +104,7 @@ test "a true trail gets its ✓ though neither end lies along an edge" {
     :at(8, 4),
     :beneath(11, 7),
   ])
-  expect player.card().is_checked
+  expect chosen_card(player.press("")) == "Dasher 10/10 ✓"
   expect player.ask().1.starts_with("Dasher's trail has all its prints, and no conflict.")
 }
 

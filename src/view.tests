@@ -3,9 +3,9 @@ import system { FakeDisk }
 import extra/tui
 import ./dance
 import ./game { Action }
-import ./player { Player, message }
+import ./player { Player }
 import ./quarry { SlabNumber }
-import ./screen { Screen }
+import ./screen { Screen, message }
 import ./slab
 import ./stage
 import ./wording
