@@ -1,6 +1,7 @@
 import file_details
 import system { FakeDisk, FakeEnv }
 import tasks
+import ./samples { all_actions }
 
 with Env = FakeEnv { vars: Map.of_pairs([("XDG_STATE_HOME", "state")]) },
   Fs, Disk, FileInfo, FileControl = FakeDisk.new()
@@ -22,28 +23,12 @@ test "there's no slab before the first or after the last" {
   expect app.game().number == number
 }
 
-const some_actions: List<Action> = [
-  :move(:east),
-  :move(:south),
-  :move(:west),
-  :select_later(1),
-  :link(:last),
-  :link(:first),
-  :unlink_last,
-  :cut,
-  :take_trail,
-  :arrive_later(1),
-  :start_over,
-  :undo,
-  :hint,
-]
-
 test "after any action, a new sitting would find the trails and order as they are" (
   choices: List<u8>,
 ) {
   var app = App.new(1)
   for choice in choices {
-    app.act(some_actions[choice % some_actions.size])
+    app.act(all_actions[choice % all_actions.size])
     match store.load(1) {
       :intact(kept) => expect kept.trails == app.game().tracing.trails
       :nothing => expect not app.game().can_undo()

@@ -1,7 +1,7 @@
 import random { Rng }
 import ./order
 import ./quarry { SlabNumber }
-import ./samples { crossroads, slab_of, stamped, step, traced, walk }
+import ./samples { crossroads, extensions, slab_of, stamped, step, traced, walk }
 import ./solver
 
 fn piece(trail: Trail, from: Size, to: Size) -> Trail {
@@ -133,22 +133,18 @@ fn model(account: Tracing) -> (List<Print>, Stop) {
   (prints, :has_all_prints)
 }
 
-// Returns every way, right or wrong, to go on until the trail just shows a gait with no conflict.
-fn beginnings(trail: Trail, prints: [Print]) -> List<Trail> {
-  if conflicts.first_conflict(trail.animal, trail.prints) is not none { return [] }
-  if trail.prints.size > trail.animal.gait.size { return [trail] }
-  prints
-    .filter(print => not trail.prints.has(print))
-    .flat_map(print => beginnings(Trail { ..trail, prints: trail.prints + [print] }, prints))
-}
-
 test "any gait that's drawn, right or wrong, is followed as the plain model follows it" (
   number: SlabNumber,
   seed: Int,
 ) {
   jumble = quarry.dig(number)
   var rng = random.new(seed)
-  for trail in jumble.animals.flat_map(animal => beginnings(Trail { animal }, jumble.prints)) {
+
+  // Each of these just shows a gait.
+  begun = jumble.animals.flat_map(
+    animal => extensions(Trail { animal }, jumble.prints, animal.gait.size + 1)
+  )
+  for trail in begun {
     var account = traced(jumble, [trail])
     scatter(edit account, edit rng)
     (prints, stop) = model(account)

@@ -1,6 +1,6 @@
 import ./conflicts
 import ./record { Found }
-import ./samples { crossroads, slab_of, step, traced, walk }
+import ./samples { all_actions, crossroads, extensions, plain_actions, slab_of, step, traced, walk }
 import ./slab { Slab, Step, step_between }
 import ./solver
 import ./visit { Visit }
@@ -104,29 +104,12 @@ test "following stops short of another trail's print, with the cursor on the las
   expect game.notice is none
 }
 
-const some_actions: List<Action> = [
-  :move(:east),
-  :move(:south),
-  :move(:west),
-  :move(:north),
-  :select_later(1),
-  :link(:last),
-  :link(:first),
-  :follow,
-  :unlink_last,
-  :cut,
-  :take_trail,
-  :arrive_later(1),
-  :arrive_later(-1),
-  :start_over,
-]
-
 test "undo goes back through every change, one at a time" (choices: List<u8>) {
   var game = with_dasher_traced(), seen = List<Tracing>()
   game.past.clear()
   for choice in choices {
     before = game.tracing
-    game.act(some_actions[choice % some_actions.size])
+    game.act(plain_actions[choice % plain_actions.size])
     if game.tracing != before { seen.push(before) }
   }
 
@@ -150,7 +133,7 @@ test "a hint stays while the cursor moves, and any other action ends it" {
   var game = with_dasher_traced()
   game.act(:unlink_last)
   game.act_on(each(dasher_prints()[1], dasher_prints()[4]), :hint)
-  action = (some_actions + [:undo])[each(0..=some_actions.size)]
+  action = (plain_actions + [:undo])[each(0..=plain_actions.size)]
   game.act(action)
   expect (game.hint is not none) == (action is :move(_))
 }
@@ -243,15 +226,6 @@ test "a hint on a wrong link describes that print, and not another of the trail"
   expect game.ask() == "Foot: Dasher has claws, and this print has pads."
 }
 
-// Returns every way, right or wrong, to give this trail all its prints with no conflict in a link.
-fn completions(trail: Trail, prints: [Print]) -> List<Trail> {
-  if conflicts.first_conflict(trail.animal, trail.prints) is not none { return [] }
-  if trail.prints.size == trail.animal.print_count { return [trail] }
-  prints
-    .filter(print => not trail.prints.has(print))
-    .flat_map(print => completions(Trail { ..trail, prints: trail.prints + [print] }, prints))
-}
-
 fn step_from(prints: [Print], at: Int) -> Step {
   step_between(prints[at], prints[at + 1]) else panic("no step leads to the next print")
 }
@@ -280,7 +254,10 @@ test "of all the trails with no conflict in a link, just those that go from edge
 ) {
   jumble = quarry.dig(number)
   truth = solver.explanations(jumble)[0]
-  for trail in jumble.animals.flat_map(animal => completions(Trail { animal }, jumble.prints)) {
+  whole = jumble.animals.flat_map(
+    animal => extensions(Trail { animal }, jumble.prints, animal.print_count)
+  )
+  for trail in whole {
     expect tracing.is_finished(trail) == (short_end(trail) is none)
     expect tracing.is_finished(trail) or not truth.has(trail)
 
@@ -394,9 +371,8 @@ test "explaining a slab gives it a star, which nothing takes away" (choices: Lis
   expect not game.has_star
   game.act(:arrive_later(1))
   expect game.has_star
-  actions = some_actions + [:undo, :hint]
   for choice in choices {
-    game.act(actions[choice % actions.size])
+    game.act(all_actions[choice % all_actions.size])
     expect game.has_star
   }
 }
@@ -404,7 +380,10 @@ test "explaining a slab gives it a star, which nothing takes away" (choices: Lis
 test "a game comes back from its record, without its undo, hint, cursor or chosen animal" {
   var game = Visit.new(2, :nothing).game
   fresh = game
-  for action in some_actions[5..7] + [:arrive_later(1), :move(:south), :hint] { game.act(action) }
+  for action in [Action.link(:last), :link(:first), :arrive_later(1), :move(:south), :hint] {
+    game.act(action)
+  }
+
   expect game.tracing.linked_count() == 1 and game.selected == 1
   expect Visit.new(2, :intact(game.to_record(Moment.epoch()))).game
     == Game { ..fresh, tracing: game.tracing }

@@ -1,22 +1,13 @@
-import ./samples { crossroads, slab_of }
-
-fn sample() -> Record {
-  Record {
-    number: 7,
-    print_count: 15,
-    trails: crossroads(),
-    has_star: true,
-    changed_at: Moment.epoch(),
-  }
-}
+import ./samples { crossroads, sample_record, slab_of }
 
 test "a record reads back, but only as its own slab's" {
-  expect decode(sample().encode(), 7) == :intact(sample())
-  expect decode(sample().encode(), 8) is :damaged
+  kept = sample_record(7, 15, has_star: true)
+  expect decode(kept.encode(), 7) == :intact(kept)
+  expect decode(kept.encode(), 8) is :damaged
 }
 
 test "a record that's cut short, added to or changed in any bit is damaged" {
-  whole = sample().encode()
+  whole = sample_record(7, 15, has_star: true).encode()
   expect decode(whole + [0], 7) is :damaged
   for at in 0..whole.size {
     expect decode(whole[..at], 7) is :damaged
@@ -29,7 +20,7 @@ test "a record that's cut short, added to or changed in any bit is damaged" {
 }
 
 test "wrong links and a wrong order fit a slab" {
-  var kept = sample()
+  var kept = sample_record(7, 15, has_star: true)
   kept.trails.swap(0, 2)
   kept.trails[0].prints.reverse()
   kept.trails[1].prints.push(kept.trails[2].prints.remove(0))
@@ -47,7 +38,7 @@ type Misfit =
   | other_count
 
 test "a record that no play could lead to doesn't fit" {
-  var kept = sample()
+  var kept = sample_record(7, 15, has_star: true)
   first = kept.trails[0].prints[0]
   match each(Misfit.all) {
     :in_two_trails => kept.trails[2].prints.push(first)

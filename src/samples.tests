@@ -1,4 +1,8 @@
-// Trails and slabs that are made by hand, for the tests of several modules.
+// Trails, slabs, records and actions, for the tests of several modules.
+import ./conflicts
+import ./game { Action }
+import ./quarry { SlabNumber }
+import ./record { Record }
 import ./slab {
   Animal, Column, Gait, Heading, Print, Row, Slab, Species, Spot, Step, Stride, Trail, Turn,
 }
@@ -67,3 +71,40 @@ pub fn traced(slab: Slab, trails: [Trail]) -> Tracing {
 
   tracing
 }
+
+// Returns a record of the crossroads, with the first `linked` of its 15 prints in their trails.
+pub fn sample_record(number: SlabNumber, linked: Size, has_star: Bool = false) -> Record {
+  prints = slab_of(crossroads()).prints
+  var trails = crossroads()
+  for edit trail in trails { trail.prints.retain(print => prints[..linked].has(print)) }
+  Record { number, print_count: prints.size, trails, has_star, changed_at: Moment.epoch() }
+}
+
+// Returns every way, right or wrong, to bring a trail to `size` prints with no conflict in a link.
+pub fn extensions(trail: Trail, prints: [Print], size: Size) -> List<Trail> {
+  if conflicts.first_conflict(trail.animal, trail.prints) is not none { return [] }
+  if trail.prints.size == size { return [trail] }
+  prints
+    .filter(print => not trail.prints.has(print))
+    .flat_map(print => extensions(Trail { ..trail, prints: trail.prints + [print] }, prints, size))
+}
+
+// Every kind of action but undo and hint.
+pub const plain_actions: List<Action> = [
+  :move(:east),
+  :move(:south),
+  :move(:west),
+  :move(:north),
+  :select_later(1),
+  :link(:last),
+  :link(:first),
+  :follow,
+  :unlink_last,
+  :cut,
+  :take_trail,
+  :arrive_later(1),
+  :arrive_later(-1),
+  :start_over,
+]
+
+pub const all_actions: List<Action> = plain_actions + [:undo, :hint]

@@ -1,19 +1,16 @@
-import ./samples { crossroads }
+import ./samples { sample_record }
 
-fn sample(number: SlabNumber, linked: Size, has_star: Bool = false) -> Record {
-  var trails = copy crossroads()[..1]
-  trails[0].prints.truncate(linked)
-  Record { number, print_count: 15, trails, has_star, changed_at: Moment.epoch() }
+fn sample_shelf() -> Shelf {
+  Shelf.new([sample_record(10, 1), sample_record(2, 1), sample_record(5, 0)], 5)
 }
-
-fn sample_shelf() -> Shelf { Shelf.new([sample(10, 1), sample(2, 1), sample(5, 0)], 5) }
 
 test "the open slab is listed and chosen, among those with a linked print or a star" (
   drawn: List<(u8, u8, Bool)>,
   open: u8,
 ) {
-  others = drawn.map(((number, linked, has_star)) => sample(1 + number % 12, linked % 3, has_star))
-  current = sample(1 + open % 12, open % 5)
+  others =
+    drawn.map(((number, linked, has_star)) => sample_record(1 + number % 12, linked % 3, has_star))
+  current = sample_record(1 + open % 12, open % 5)
   records = Map.of(others + [current], kept => (kept.number, kept))
   var expected = List<Row>()
   for number in 1..=12 {
