@@ -1,10 +1,8 @@
-import random
 import system { FakeDisk }
 import extra/tui
 import ./dance
 import ./game { Action }
 import ./player { Player }
-import ./quarry { SlabNumber }
 import ./screen { Screen, message }
 import ./slab
 import ./stage
@@ -135,45 +133,6 @@ test "the guide is open at the first slab, and the key that closes it does nothi
   expect player.press(" ").runs() == Player.new(1).press("").runs()
   expect player.press("?").text().contains("Long ago")
     and not Player.start(FakeDisk.new(), 2).app.is_guide_open
-}
-
-test "any keys can be pressed, and the hints always fit their rows" (
-  number: SlabNumber,
-  seed: Int,
-) {
-  var player = Player.new(number), rng = random.new(seed)
-  keys = [
-    "w", "a", "s", "d", "dd", "ss", " ", " ", " ", "b", "\x7f", "x", "t", "\t", "[", "]", "u", "h",
-    "h", "f", "?",
-  ]
-  for _ in 0..60 {
-    _ = player.press(keys[rng.below(keys.size)])
-    expect tui.wrap([tui.Run { text: wording.cursor(player.game()) }], 78).size <= 2
-    if player.game().hint is some(hint) {
-      expect tui.wrap([tui.Run { text: wording.hint(player.game(), hint) }], 78).size <= 2
-    }
-  }
-}
-
-test "the message says what's at the cursor, and whose it is" {
-  var player = Player.new(1)
-  _ = player.trace(player.truth()[0], 3)
-  prints = player.game().tracing.slab.prints
-  trail = copy player.game().trail()
-  for print in prints {
-    shares_spot = prints.count(other => other.spot == print.spot) == 2
-    layer = if print.is_on_top { ", on top of another" } else { ", beneath another" }
-    what = "A {print.foot.name} foot with {print.shape.name}{if shares_spot { layer } else { "" }}."
-    who = trail.animal.species.title
-    said = message(player.go_to(print))
-    if trail.prints.find(print) is some(at) {
-      expect said == "{what} It's print {at + 1} of {who}'s trail."
-    } else if slab.step_between(trail.prints[2], print) is some(step) {
-      expect said.starts_with("{what} From {who}'s last print, it's {wording.step_sign(step)} (")
-    } else {
-      expect said == what
-    }
-  }
 }
 
 test "a hint about one print marks it once the cursor has left, and says so" {

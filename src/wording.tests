@@ -1,7 +1,10 @@
+import random
 import extra/tui
 import ./order { Misplaced }
+import ./player { Player }
+import ./quarry { SlabNumber }
 import ./samples { crossroads, step }
-import ./screen
+import ./screen { message }
 import ./slab { Animal, Species }
 import ./visit { Visit }
 
@@ -27,26 +30,6 @@ test "every objection names its conflict: foot, stride or order" {
     == "Order: Mudpup treads on Dasher, who treads on Tallneck, who treads on Mudpup; none can be first."
 }
 
-test "the longest objections fit in the two rows for messages" {
-  trails = Species.all.map(species => Trail {
-    animal: Animal { species, gait: [none, none], print_count: 7 },
-  })
-
-  longest = each(
-    Objection.circle([1, 2, 3, 4, 5, 1]),
-    Objection.in_trail(:breaks_repeat(step(3, 3), step(3, 2))),
-    Objection.in_trail(:begins_on_slab(step(3, 3))),
-    Objection.in_trail(:ends_on_slab(step(3, 3))),
-    Objection.in_trail(:first_breaks_repeat(step(3, 3), step(3, 2))),
-    Objection.in_trail(:first_off_notes(step(3, 3))),
-  )
-  text = objection_words(longest, trails, 1, crossroads()[0].prints[0])
-  expect tui.wrap([tui.Run { text }], 78).size <= 2
-
-  // A circle isn't about one print, so it's never marked.
-  expect longest is :circle(_) or tui.wrap([tui.Run { text: at_the_mark(text) }], 78).size <= 2
-}
-
 test "every step has a sign of its own, and words that agree with it" {
   taken = step(each(-3..=4), each(1..=3))
   words = step_words(taken)
@@ -58,26 +41,32 @@ test "every step has a sign of its own, and words that agree with it" {
   expect words.contains(", {taken.stride} spot")
 }
 
-test "every reason to stop following fits in the two rows for messages" {
-  trail = crossroads()[2]
-  stop = each(
-    following.Stop.gait_not_shown,
-    :has_conflict,
-    :has_all_prints,
-    :too_long,
-    :none_fits,
-    :two_fit(trail.prints[0]),
-    :taken(:hornface),
-  )
-  text = followed(trail, Outcome { linked_count: 10, stop })
-  expect tui.wrap([tui.Run { text }], 78).size <= 2
-}
-
 test "a trail that's too long to follow is told by how much" {
   var trail = copy crossroads()[2]
   trail.animal.print_count = 4
   expect followed(trail, Outcome { linked_count: 0, stop: :too_long })
     == "Tallneck's trail has all its prints, and 2 too many."
+}
+
+test "the message says what's at the cursor, and whose it is" {
+  var player = Player.new(1)
+  _ = player.trace(player.truth()[0], 3)
+  prints = player.game().tracing.slab.prints
+  trail = copy player.game().trail()
+  for print in prints {
+    shares_spot = prints.count(other => other.spot == print.spot) == 2
+    layer = if print.is_on_top { ", on top of another" } else { ", beneath another" }
+    what = "A {print.foot.name} foot with {print.shape.name}{if shares_spot { layer } else { "" }}."
+    who = trail.animal.species.title
+    said = message(player.go_to(print))
+    if trail.prints.find(print) is some(at) {
+      expect said == "{what} It's print {at + 1} of {who}'s trail."
+    } else if step_between(trail.prints[2], print) is some(taken) {
+      expect said.starts_with("{what} From {who}'s last print, it's {step_sign(taken)} (")
+    } else {
+      expect said == what
+    }
+  }
 }
 
 // At 80 by 24, a message has two rows of 78 columns. Where it wraps depends on each word, so the
@@ -102,7 +91,7 @@ fn check_circles(places: [Size]) {
 
 test "every circle of any animals fits" { check_circles([]) }
 
-test "any conflict fits, with or without its mark" (conflict: Conflict, print: Print) {
+fn check_conflict(conflict: Conflict, print: Print) {
   for species in Species.all {
     text = objection_words(:in_trail(conflict), [bare_trail(species)], 0, print)
     check_fits(text)
@@ -110,15 +99,21 @@ test "any conflict fits, with or without its mark" (conflict: Conflict, print: P
   }
 }
 
-test "a broken repeat fits, whichever two steps it spells out" {
+test "any conflict fits, with or without its mark" (conflict: Conflict, print: Print) {
+  check_conflict(conflict, print)
+}
+
+test "every conflict that names steps fits, whichever they are" {
   steps = List.filled_by(24, at => step(at / 3 - 3, at % 3 + 1))
-  trail = bare_trail(each(Species.all))
+  print = crossroads()[0].prints[0]
   for taken in steps {
-    for earlier in steps {
-      objection = Objection.in_trail(:breaks_repeat(taken, earlier))
-      text = objection_words(objection, [trail], 0, crossroads()[0].prints[0])
-      check_fits(text)
-      check_fits(at_the_mark(text))
+    check_conflict(:off_notes(taken), print)
+    check_conflict(:first_off_notes(taken), print)
+    check_conflict(:begins_on_slab(taken), print)
+    check_conflict(:ends_on_slab(taken), print)
+    for other in steps {
+      check_conflict(:breaks_repeat(taken, other), print)
+      check_conflict(:first_breaks_repeat(taken, other), print)
     }
   }
 }
@@ -143,18 +138,25 @@ test "every other hint fits, whichever animals and counts it has" {
   for count in 0..=prints.size { check_fits(hint(game, :next_print(List.filled(count, out)))) }
 }
 
-test "any message that isn't a hint fits" (
-  reason: Refusal,
-  stop: following.Stop,
-  linked_count: u8,
-  digit_count: u8,
-) {
+test "every reason to stop following fits, whichever animals and count it has" {
+  stops: List<following.Stop> = [
+    :gait_not_shown,
+    :has_conflict,
+    :has_all_prints,
+    :too_long,
+    :none_fits,
+    :two_fit(crossroads()[2].prints[0]),
+  ]
+  for stop in stops + Species.all.map(owner => following.Stop.taken(owner)) {
+    for trail in Species.all.map(bare_trail) + crossroads() {
+      for linked_count in 0..=255 { check_fits(followed(trail, Outcome { linked_count, stop })) }
+    }
+  }
+}
+
+test "any other message fits" (reason: Refusal, digit_count: u8) {
   check_fits(refusal(reason))
   check_fits(typed_number("9".repeat(digit_count)))
-  for species in Species.all {
-    check_fits(followed(bare_trail(species), Outcome { linked_count, stop }))
-  }
-
   for why in Loss.all { check_fits(loss(why)) }
   for figure in Figure.all { check_fits(caption(figure)) }
   for is_saved in [true, false] {
@@ -164,4 +166,20 @@ test "any message that isn't a hint fits" (
   check_fits(no_such_slab)
   check_fits(not_explained)
   check_fits(notice(:started_over, crossroads()[0]))
+}
+
+test "any keys can be pressed, and the hints always fit their rows" (
+  number: SlabNumber,
+  seed: Int,
+) {
+  var player = Player.new(number), rng = random.new(seed)
+  keys = [
+    "w", "a", "s", "d", "dd", "ss", " ", " ", " ", "b", "\x7f", "x", "t", "\t", "[", "]", "u", "h",
+    "h", "f", "?",
+  ]
+  for _ in 0..60 {
+    _ = player.press(keys[rng.below(keys.size)])
+    check_fits(cursor(player.game()))
+    if player.game().hint is some(given) { check_fits(hint(player.game(), given)) }
+  }
 }
