@@ -36,6 +36,15 @@ fn check_cursor(shown: Screen, game: Game) {
   expect shown.marks().first_where(mark => mark.style.reverse)?.print == game.print_at_cursor()
 }
 
+test "every print is on the screen, even one that's covered" {
+  var player = Player.new(each(1, 7))
+  slab_rows = player.press("")
+    .text()
+    .lines()[2..20]
+    .map(line => line.char_list().first_items(52).count(c => "↑↗→↘↓↙←↖".char_list().has(c)))
+  expect slab_rows.sum() == player.game().tracing.slab.prints.size
+}
+
 test "the screen shows each print's spot, heading, foot, shape and place in its stack" {
   var player = Player.new(each(1..=7))
   for size in screen.sizes {

@@ -23,6 +23,26 @@ fn check_cards(shown: Screen, game: Game) {
   })
 }
 
+test "a card counts its trail's prints, and is checked when the trail is whole" {
+  var player = Player.new(1)
+  trail = player.truth()[0]
+  size = trail.prints.size
+  expect not player.trace(trail, size - 1).text().contains("✓")
+  _ = player.go_to(trail.prints[size - 1])
+  expect player.press(" ").text().contains("{size}/{size} ✓")
+  expect player.press(" ").text().contains("That print is in {wording.name(trail)}'s trail.")
+}
+
+test "the step to the print at the cursor is measured, and goes on the card once it's linked" {
+  var player = Player.new(4)
+  trail = player.truth()[0]
+  sign =
+    wording.step_sign(slab.step_between(trail.prints[0], trail.prints[1]) else panic("it's a step"))
+  expect player.trace(trail, 1).text().contains("gait  ?? ??")
+  expect player.go_to(trail.prints[1]).text().contains("last print, it's {sign} (")
+  expect player.press(" ").text().contains("yours {sign}")
+}
+
 test "whatever is played, the cards show each animal, its place and its trail's steps" (
   number: SlabNumber,
   seed: Int,

@@ -88,3 +88,19 @@ test "f can begin the dance and earn the star" {
   expect chosen_card(player.press("u")) == "Dasher 3/8"
   expect shelf_lines(player.press("l")) == ["The shelf: 1 star", "▶ Slab 1 25/30 ★"]
 }
+
+test "f says what it linked, even if that was the last free print" {
+  var player = Player.new(1)
+  _ = player.trace_all()
+  expect message(player.press("\x7ff")) == "Linked 1 print. Dasher's trail has all its prints."
+  expect message(player.press("s")).contains("isn't explained yet")
+}
+
+test "f does nothing in the dance or on the shelf" {
+  var player = Player.new(1)
+  _ = player.solve()
+  _ = player.press(each("", "u\x7fl"))
+  shown = player.watch(30)
+  before = player.app
+  expect player.press("f").runs() == shown.runs() and player.app == before
+}

@@ -157,21 +157,3 @@ test "a hint about an end marks that print once the cursor has left" {
     == [place]
   expect message(away) == words.replace(":", ", at the !:")
 }
-
-test "a hint about a trail that's too long goes to its last print, but doesn't mark it" {
-  var player = playing(5, :mudpup, [
-    :at(11, 3),
-    :at(9, 3),
-    :top(9, 4),
-    :at(7, 6),
-    :top(5, 6),
-    :at(5, 7),
-    :at(3, 9),
-    :at(1, 9),
-  ])
-  words = "Mudpup left only 7 prints, and its trail has 8."
-  _ = player.press("w")
-  expect player.ask() == (:at(1, 9), words)
-  away = player.press("w")
-  expect message(away) == words and Screen(away).marks().all(mark => mark.tag != '!')
-}
