@@ -1,57 +1,13 @@
 // Runs the real main, one or several at a time, on terminals that share a simulated disk.
 import file_details
 import io
-import extra/tui { Frame }
-import server/scenarios { HostProcess, main_host, read_file_bytes, start_command, wait, write_file }
-import ./main as program
+import server/scenarios { main_host, read_file_bytes, wait, write_file }
+import ./machine {
+  choose, explain_first_slab, kept_cards, kept_files, lay_tallneck, on_new_machine, press, quit,
+  shows, start,
+}
 import ./places { Place, dasher_start, keys_to, keys_to_link, tallneck_start }
 import ./screen { cards, chosen_card, message, shelf_lines }
-import ./slab { Species }
-
-fn on_new_machine(scene: fn()) {
-  scenarios.run(program.main, autostart: false, settings: ["XDG_STATE_HOME=state"], scene)
-}
-
-fn start(arguments: Str) -> HostProcess { start_command(arguments, has_terminal: true) }
-
-// Returns what the terminal shows soon after these keys. Each link waits for its save, which
-// takes the fake disk some thirty calls of 2 ms.
-fn press(game: HostProcess, keys: Str) -> Frame {
-  game.type_text(keys)
-  wait(300ms + 100ms * keys.count(" "))
-  var pane = tui.Pane.new(80, 24, 0)
-  _ = pane.push(game.terminal_output().bytes)
-  pane.frame(0)
-}
-
-fn shows(game: HostProcess, keys: Str, text: Str) -> Bool {
-  press(game, keys).text().contains(text)
-}
-
-// There's no question, and no parting line.
-fn quit(game: HostProcess) {
-  game.type_text("q")
-  expect game.wait_for_exit(1s) == 0 and not game.terminal_output().contains("To come back")
-}
-
-// Closes the guide first.
-const explain_first_slab = [
-  " \t\t[[ssssssss w dd w dd w dd w dd w dds ww ",
-  "\t\t[s ww aaas s a sss d s ddd w ",
-  "\taawwwwww ss a aass aw aa w aaww ",
-].join("")
-
-fn choose(game: HostProcess, species: Species) {
-  while not chosen_card(press(game, "\t")).starts_with(species.title) {}
-}
-
-// A whole sitting on slab 1, which gives Tallneck 11 of its 12 prints.
-fn lay_tallneck(then_press: Str = "") {
-  game = start("1")
-  if shows(game, "", "Long ago") { _ = press(game, " ") }
-  expect shows(game, "\t\t{keys_to_link(1, tallneck_start)}f{then_press}", "11/12")
-  quit(game)
-}
 
 test "a first sitting with no number begins at the guide" with scenarios {
   on_new_machine(() => { expect shows(start(""), "", "Long ago") })
@@ -159,13 +115,6 @@ test "on one slab the last change wins, and the other window's star stays" with 
   })
 }
 
-fn kept_files() -> Map<Text, List<u8>> {
-  var files = Map<Text, List<u8>>()
-  main_host().edit_disk(disk => { files = disk.files })
-  files.retain((path, _) => path.starts_with("state/footprints/"))
-  files
-}
-
 test "files that are cut in half are reported, and set aside" with scenarios {
   on_new_machine(() => {
     lay_tallneck(then_press: "[")
@@ -223,14 +172,6 @@ test "a kill, a power cut or a failing disk during a save damages nothing" with 
     expect cards(shown)[1..] == ["Tallneck 11/12", "Hornface 0/10"]
     expect cards(shown)[0] == "Dasher 1/8" or (cards(shown)[0] == "Dasher 0/8" and not was_saved)
   })
-}
-
-// Returns slab 1's cards, as a new sitting shows them.
-fn kept_cards() -> List<Text> {
-  game = start("1")
-  shown = cards(press(game, ""))
-  quit(game)
-  shown
 }
 
 fn rename(from: Path, to: Path) {
