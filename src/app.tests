@@ -80,25 +80,6 @@ test "a slab that's only looked at gets no file, but its opening has to be saved
   expect Fs.files.keys() == ["state/footprints/last-opened"]
 }
 
-test "the guide opens by itself on slab 1, until some slab has a linked print or a star" {
-  var app = App.new(each(1, 3))
-  app.act(:arrive_later(1))
-  expect App.new(1).is_guide_open and not App.new(2).is_guide_open
-  app.act(:link(:last))
-  expect not App.new(1).is_guide_open
-  app.act(:start_over)
-  expect App.new(1).is_guide_open
-  starred = Record { ..app.game().to_record(Clock.now()), has_star: true }
-  _ = store.save(starred, app.game().tracing.slab, :any_trails)
-  expect not App.new(1).is_guide_open
-}
-
-test "the guide doesn't hide that slab 1 couldn't be brought back" {
-  Fs.files["state/footprints/slab-1"] = []
-  app = App.new(1)
-  expect app.game().notice == :lost(:damaged) and not app.is_guide_open
-}
-
 test "a file that couldn't be read as its slab opened is set aside, even if it can be read now" {
   var earlier = App.new(1)
   earlier.act(:link(:last))

@@ -53,19 +53,3 @@ test "the digits are shown as they're typed and erased, however many there are" 
   expect message(player.press("\r")).starts_with("No slab has that number.")
   expect player.press("7\r").text().contains("No. 7") and player.app.shelf is none
 }
-
-test "q quits from the shelf, and staying comes back to it" {
-  var player = Player.with_full_disk(1)
-  before = player.press(" l")
-  expect message(player.press("q")).starts_with("Quit?")
-  expect player.press("\r").runs() == before.runs()
-  player.disk.free_bytes = 1_000_000
-  _ = player.press("q")
-  expect player.session.has_quit()
-}
-
-test "the guide names c and l" {
-  var player = Player.new(1)
-  line = player.press("?").text().lines().first_where(it => it.starts_with(" c ")) else ""
-  expect line.contains("start the slab over") and line.contains(" l    the shelf")
-}

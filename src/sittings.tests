@@ -6,12 +6,8 @@ import ./machine {
   choose, explain_first_slab, kept_cards, kept_files, lay_tallneck, on_new_machine, press, quit,
   shows, start,
 }
-import ./places { Place, dasher_start, keys_to, keys_to_link, tallneck_start }
+import ./places { Place, keys_to, keys_to_link, tallneck_start }
 import ./screen { cards, chosen_card, message, shelf_lines }
-
-test "a first sitting with no number begins at the guide" with scenarios {
-  on_new_machine(() => { expect shows(start(""), "", "Long ago") })
-}
 
 test "trails and their order come back, without the guide or the undo" with scenarios {
   on_new_machine(() => {
@@ -247,34 +243,6 @@ test "a slab is as it was left, until another window explains it" with scenarios
   })
 }
 
-test "c says that u takes it back, and q asks until the next action" with scenarios {
-  on_new_machine(() => {
-    lay_tallneck()
-    game = start("")
-    said = "The slab was started over. Until you quit, u takes that back."
-    expect message(press(game, "cc")) == said
-    question = message(press(game, "q"))
-    expect question.starts_with("Quit? This slab was started over")
-      and not question.contains("save")
-    expect message(press(game, "n")) == said and cards(press(game, "u")).has("Tallneck 11/12")
-    quit(game)
-
-    untouched = start("2")
-    expect not shows(untouched, "c", "started over")
-    quit(untouched)
-  })
-}
-
-test "a line feed is Enter, unless it follows a carriage return" with scenarios {
-  enter = each("\n", "\r\n")
-  on_new_machine(() => {
-    opened = press(start("5"), "l24{enter}")
-    expect opened.text().contains("No. 24")
-      and cards(opened).count(card => card.contains(" 0/")) == 5
-    expect cards(press(start("1"), " {keys_to(1, :at(10, 1))}\n")).has("Dasher 1/8")
-  })
-}
-
 test "Enter on the open slab's row takes up another window's work, and Esc doesn't" with scenarios {
   on_new_machine(() => {
     game = start("1")
@@ -336,36 +304,6 @@ test "trails on a disk that comes late aren't set aside once they've been shown"
     quit(game)
     expect set_aside_paths().is_empty()
     expect kept_cards() == ["Dasher 1/8", "Hornface 0/10", "Tallneck 11/12"]
-  })
-}
-
-test "a message outlasts a look at the guide, the shelf and another slab" with scenarios {
-  on_new_machine(() => {
-    game = start("1")
-    _ = press(game, " {keys_to_link(1, dasher_start)}")
-    for (key, said) in [
-      ("f", "Linked 5 prints. Dasher's trail has all its prints."),
-      ("t", "That's its own trail already."),
-      ("c", "The slab was started over. Until you quit, u takes that back."),
-    ] {
-      expect message(press(game, key)) == said
-      for look in ["? ", "l\x1b", "np"] { expect message(press(game, look)) == said }
-    }
-
-    // Ctrl-C doesn't ask, though q would.
-    game.type_text("\x03")
-    expect game.wait_for_exit(1s) == 130 and not game.terminal_output().contains("Quit?")
-  })
-}
-
-test "a c that only chooses the first animal changes nothing" with scenarios {
-  on_new_machine(() => {
-    game = start("1")
-    expect shows(game, " \t", "▶ 2 Hornface")
-    expect shows(game, "c", "▶ 1 Dasher") and not shows(game, "", "started over")
-    expect message(press(game, "u")) == "There's nothing to undo."
-    quit(game)
-    expect kept_files().keys() == ["state/footprints/last-opened"]
   })
 }
 

@@ -1,13 +1,9 @@
-import system { FakeDisk, FakeEnv }
 import tasks
 import ./samples { crossroads, sample_record, slab_of }
 
-with Env = FakeEnv { vars: Map.of_pairs([("XDG_STATE_HOME", "state")]) },
-  Fs, Disk, FileInfo, FileControl = FakeDisk.new()
+with store
 
 fn keep(kept: Record) { _ = save(kept, slab_of(crossroads()), :any_trails) }
-
-const first_file = "state/footprints/slab-1"
 
 test "each slab loads as it was last saved" {
   expect load(1) is :nothing
@@ -143,17 +139,17 @@ test "the slab that was opened last is known, whichever bookmark is saved first"
 
 test "a damaged bookmark names no slab, and is set aside" {
   torn = copy Bookmark { number: 12, opened_at: Clock.now() }.encode()[..each(0, 9)]
-  Fs.files["state/footprints/last-opened"] = torn
+  Fs.files["home/state/footprints/last-opened"] = torn
   expect last_opened() is none
   save_bookmark(Bookmark { number: 3, opened_at: Clock.now() })
-  expect last_opened() == 3 and Fs.files.get("state/footprints/last-opened.damaged-1") == torn
+  expect last_opened() == 3 and Fs.files.get("home/state/footprints/last-opened.damaged-1") == torn
 }
 
 test "all the whole records are loaded, whatever else is in the folder" {
   expect load_all().is_empty()
   for number in [1, 2, Int.max_value()] { keep(sample_record(number, 2)) }
   for name in ["slab-2", "slab-0", "slab-", "slab-3.damaged-1", "notes"] {
-    Fs.files["state/footprints/{name}"] = sample_record(3, 1).encode()
+    Fs.files["home/state/footprints/{name}"] = sample_record(3, 1).encode()
   }
 
   expect load_all() == [sample_record(1, 2), sample_record(Int.max_value(), 2)]
