@@ -4,30 +4,17 @@ import io
 import system { FakeDisk, FakeEnv }
 import tasks
 import ./app { App }
-import ./game { Action, Game }
 import ./record { Record }
+import ./samples { Move, earlier_work }
 import ./store
-import ./visit { Visit }
 
 with Env = FakeEnv { vars: Map.of_pairs([("XDG_STATE_HOME", "home/state")]) },
   Fs, Disk, FileInfo, FileControl = FakeDisk.new()
 
 const first_file = "home/state/footprints/slab-1"
 
-table Move | action: Action {
-  link     | :link(:last)
-  unlink   | :unlink_last
-  reorder  | :arrive_later(1)
-  clear    | :start_over
-  undo     | :undo
-  hint     | :hint
-}
-
-// Gives slab 1 a star, and trails that no Move leads to.
 fn keep_work() -> Record {
-  game = Visit.new(1, :nothing).game
-  var kept = Record { ..game.to_record(Clock.now()), has_star: true }
-  kept.trails[2].prints = copy game.tracing.slab.prints[5..16]
+  kept = earlier_work()
   Fs.write_file(first_file, kept.encode())
   kept
 }
@@ -160,60 +147,6 @@ test "a folder that simply isn't there means nothing kept, even if it can't be m
 
   app = App.new(1)
   expect app.game().notice is none and app.is_guide_open
-}
-
-type Number = Int where 1 <= it <= 2
-
-// Slab 1 gets its star from a third window, which does keep_work.
-type Turn = play(Move) | open(Number) | fill_disk | empty_disk | earn_star
-
-// A window, with a plain model of what it has left and what it couldn't save.
-data Window { app: App, left: Map<Int, Game> = Map(), unsaved: Set<Int> = Set() }
-
-fn Window.check_opening(edit self, number: Number) {
-  @left[@app.game().number] = @app.game()
-  found = store.load(number)
-  @app.show_shelf()
-  listed = copy (@app.shelf else panic("it has just been shown"))
-  @app.open(number)
-
-  (game, before) = (@app.game(), @left.get(number) else Visit.new(number, :nothing).game)
-  expect game.has_star == (before.has_star or (found is :intact(kept) and kept.has_star))
-  if found is :intact(kept) and kept.trails != before.tracing.trails and not @unsaved.has(number) {
-    expect game.tracing.trails == kept.trails and game.hint is none and not game.can_undo()
-    expect game.notice is none
-  } else {
-    expect game.tracing == before.tracing and game.hint == before.hint
-    expect game.can_undo() == before.can_undo()
-    expect game == before or game.has_star != before.has_star
-  }
-
-  row = listed.rows.first_where(it => it.number == number)
-  expect (row?.linked_count else 0) == game.tracing.linked_count()
-  expect (row?.has_star else false) == game.has_star
-}
-
-test "a slab opens as it's kept, or else as it was left, and the shelf lists it so" (
-  turns: List<(Number, Turn)>,
-) {
-  var windows = List.filled_by(2, _ => Window { app: App.new(1) })
-  for (which, turn) in turns + [(1, :open(2)), (1, :open(1)), (2, :open(2)), (2, :open(1))] {
-    _ = tasks.sleep(1s)
-    edit window = windows[which - 1]
-    match turn {
-      :play(move) => {
-        before = window.app.game().tracing
-        window.app.act(move.action)
-        if window.app.game().tracing != before { window.unsaved.add(window.app.game().number) }
-      }
-      :open(number) => window.check_opening(number)
-      :fill_disk => Fs.free_bytes = 0
-      :empty_disk => Fs.free_bytes = 1_000_000
-      :earn_star => _ = keep_work()
-    }
-
-    if window.app.is_saved() { window.unsaved.clear() }
-  }
 }
 
 test "a file that's out of reach on coming back is set aside, if it has another window's work" (

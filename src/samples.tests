@@ -7,6 +7,7 @@ import ./slab {
   Animal, Column, Gait, Heading, Print, Row, Slab, Species, Spot, Step, Stride, Trail, Turn,
 }
 import ./tracing { Tracing }
+import ./visit { Visit }
 
 pub fn step(turn: Turn, stride: Stride) -> Step { Step { turn, stride } }
 
@@ -108,3 +109,21 @@ pub const plain_actions: List<Action> = [
 ]
 
 pub const all_actions: List<Action> = plain_actions + [:undo, :hint]
+
+// A few actions, for tests that draw them among other events.
+pub table Move | action: Action {
+  link         | :link(:last)
+  unlink       | :unlink_last
+  reorder      | :arrive_later(1)
+  clear        | :start_over
+  undo         | :undo
+  hint         | :hint
+}
+
+// Returns a record of slab 1 with a star, and with trails that no Move leads to.
+pub fn earlier_work() -> Record {
+  game = Visit.new(1, :nothing).game
+  var kept = Record { ..game.to_record(Clock.now()), has_star: true }
+  kept.trails[2].prints = copy game.tracing.slab.prints[5..16]
+  kept
+}

@@ -1,3 +1,6 @@
+import server/scenarios
+import ./machine { choose, on_new_machine, press, shows, start }
+import ./places { keys_to, keys_to_link }
 import ./player { Player }
 import ./screen { message, shelf_lines }
 
@@ -52,4 +55,20 @@ test "the digits are shown as they're typed and erased, however many there are" 
   expect message(player.press("{"1".repeat(200)}2")) == "Open slab: …{"1".repeat(59)}2"
   expect message(player.press("\r")).starts_with("No slab has that number.")
   expect player.press("7\r").text().contains("No. 7") and player.app.shelf is none
+}
+
+test "the shelf opens a row or a number" with scenarios {
+  on_new_machine(() => {
+    game = start("2")
+    choose(game, :dasher)
+    _ = press(game, "{keys_to_link(2, [:at(1, 9), :at(3, 7)])}nnn")
+    expect shelf_lines(press(game, "l")) == ["The shelf: 0 stars", "Slab 2 2/37", "▶ Slab 5 0/49"]
+    expect shows(game, "\x1b[A\r", "No. 2\n")
+    expect shows(game, "u{keys_to(2, :at(1, 9))}", "It's print 1 of Dasher's trail.")
+    expect not shows(game, keys_to(2, :at(3, 7)), "It's print")
+    expect shows(game, "l24\r", "No. 24")
+    expect shows(game, "l0\r", "No slab has that number.")
+    expect not shows(game, "9223372036854775808", "No slab has that number.")
+    expect shows(game, "\r", "No slab has that number.") and shows(game, "", "No. 24")
+  })
 }
