@@ -1,17 +1,14 @@
-// Draws sittings in which work could be lost, and checks that it isn't.
+// Files that are damaged or out of reach: that the game says so, and sets them aside before it
+// replaces them.
 import file_details
 import io
-import system { FakeDisk, FakeEnv }
 import tasks
 import ./app { App }
 import ./record { Record }
 import ./samples { Move, earlier_work }
-import ./store
+import ./store { first_file }
 
-with Env = FakeEnv { vars: Map.of_pairs([("XDG_STATE_HOME", "home/state")]) },
-  Fs, Disk, FileInfo, FileControl = FakeDisk.new()
-
-const first_file = "home/state/footprints/slab-1"
+with store
 
 fn keep_work() -> Record {
   kept = earlier_work()
@@ -84,6 +81,17 @@ fn Barrier.lift(self) {
   }
 }
 
+test "a file that couldn't be read as its slab opened is set aside, even if it can be read now" {
+  var earlier = App.new(1)
+  earlier.act(:link(:last))
+  kept = Fs.files[first_file]
+  Fs.denied = [first_file]
+  var app = App.new(1)
+  Fs.denied = []
+  app.act(:arrive_later(1))
+  expect app.is_saved() and Fs.files.get("{first_file}.damaged-1") == kept
+}
+
 type Event = play(Move) | come_back | fill_disk | empty_disk | remove_link | lift_barrier
 
 test "trails that a slab opened without are reported, and then shown or set aside once" (
@@ -137,18 +145,6 @@ test "a failure or a power cut while trails are set aside loses neither them nor
   expect not Fs.files.has("{first_file}.damaged-2")
 }
 
-test "a folder that simply isn't there means nothing kept, even if it can't be made" {
-  match each(0..4) {
-    0 => {}
-    1 => Fs.free_bytes = 0
-    2 => Fs.write_file("home", "a plain file")
-    else => file_details.make_folder("home", 0o555)
-  }
-
-  app = App.new(1)
-  expect app.game().notice is none and app.is_guide_open
-}
-
 test "a file that's out of reach on coming back is set aside, if it has another window's work" (
   barrier: Barrier,
   has_other_work: Bool,
@@ -166,4 +162,23 @@ test "a file that's out of reach on coming back is set aside, if it has another 
   barrier.lift()
   app.act(:arrive_later(1))
   expect app.is_saved() and Fs.files.values().has(saved) == has_other_work
+}
+
+test "a folder whose link runs into a plain file couldn't be read" {
+  Fs.write_file("home/state/disk", "a plain file")
+  file_details.make_symlink("disk/kept", "home/state/footprints")
+  app = App.new(1)
+  expect app.game().notice == :lost(:unreadable) and not app.is_guide_open
+}
+
+test "a folder that simply isn't there means nothing kept, even if it can't be made" {
+  match each(0..4) {
+    0 => {}
+    1 => Fs.free_bytes = 0
+    2 => Fs.write_file("home", "a plain file")
+    else => file_details.make_folder("home", 0o555)
+  }
+
+  app = App.new(1)
+  expect app.game().notice is none and app.is_guide_open
 }
