@@ -14,8 +14,11 @@ pub type App {
   pub is_confirming_quit: Bool = false,
   current: Visit,
   others: Map<SlabNumber, Frozen<Visit>> = Map(),
+  // The others that aren't saved, so that no key has to look through them all.
+  to_retry: Set<SlabNumber> = Set(),
   unsaved_bookmark: Bookmark? = none,
 }
+  claim every number, other in @others { other.is_saved() or @to_retry.has(number) }
 
 // The guide opens only for someone who shows no sign of having played before.
 pub fn App.new(number: SlabNumber) -> App {
@@ -45,6 +48,7 @@ pub fn App.open(edit self, number: SlabNumber) {
   if number == @game().number {
     @current.come_back(found)
   } else if @others.swap_remove(number) is some(earlier) {
+    _ = @to_retry.swap_remove(number)
     @switch_to(earlier)
     @current.come_back(found)
   } else {
@@ -57,6 +61,7 @@ pub fn App.open(edit self, number: SlabNumber) {
 
 fn App.switch_to(edit self, take next: Visit) {
   left = replace(edit @current, next)
+  if not left.is_saved() { @to_retry.add(left.game.number) }
   @others[left.game.number] = Frozen.of(left)
 }
 
@@ -68,9 +73,11 @@ pub fn App.show_shelf(edit self) {
   @shelf = Shelf.new(records.values(), @game().number)
 }
 
-fn as_reopened(take visited: Visit, records: Map<SlabNumber, Record>) -> Record {
-  if records.get(visited.game.number) is some(kept) { visited.come_back(:intact(kept)) }
-  visited.game.to_record(Clock.now())
+fn as_reopened(visited: Visit, records: Map<SlabNumber, Record>) -> Record {
+  kept = records.get(visited.game.number) else return visited.game.to_record(Clock.now())
+  var reopened = copy visited
+  reopened.come_back(:intact(kept))
+  reopened.game.to_record(Clock.now())
 }
 
 // Makes this slab the one that the next sitting opens.
@@ -81,19 +88,18 @@ pub fn App.mark_opened(edit self) {
 
 // Tries to save all that isn't saved yet. What fails is left for the next try.
 pub fn App.save(edit self) {
-  for _, edit other in @others {
-    if other.is_saved() { continue }
-    var retried = copy other.value
-    retried.save()
-    other = Frozen.of(retried)
+  for number in @to_retry.keys() {
+    visit.save_frozen(edit @others[number])
+    if @others[number].is_saved() { _ = @to_retry.swap_remove(number) }
   }
 
   @current.save()
+
   bookmark = @unsaved_bookmark else return
   store.save_bookmark(bookmark) catch _ { return }
   @unsaved_bookmark = none
 }
 
 pub fn App.is_saved(self) -> Bool {
-  @current.is_saved() and @others.all((_, other) => other.is_saved()) and @unsaved_bookmark is none
+  @current.is_saved() and @to_retry.is_empty() and @unsaved_bookmark is none
 }

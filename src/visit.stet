@@ -81,18 +81,32 @@ pub fn Visit.act(edit self, action: Action) -> Bool {
 
 // If this fails, the change is left for the next try.
 pub fn Visit.save(edit self) {
+  @mark_saved(@write() catch _ { return })
+}
+
+// Does the same for a frozen visit, and doesn't copy it for a try that fails.
+pub fn save_frozen(edit visited: Frozen<Visit>) {
+  replaceable = visited.write() catch _ { return }
+  visited.edit_value(thawed => thawed.mark_saved(replaceable))
+}
+
+// Writes any change, and returns what the next save may replace.
+fn Visit.write(self) -> Replaceable {
   // What was missed is watched for until something has been set aside.
-  claim if @replaceable is :any_trails and old @replaceable is not :any_trails {
+  claim if succeeds and result is :any_trails and @replaceable is not :any_trails {
     store.save returned :after_setting_aside
   }
 
-  ours = @unsaved else return
-  match store.save(ours, @game.tracing.slab, @replaceable) catch _ { return } {
-    :in_place => if @replaceable is not :any_trails { @replaceable = :own_trails(ours.trails) }
-    :after_setting_aside => @replaceable = :any_trails
+  ours = @unsaved else return @replaceable
+  match store.save(ours, @game.tracing.slab, @replaceable) {
+    :in_place if @replaceable is not :any_trails => :own_trails(ours.trails)
+    :in_place | :after_setting_aside => :any_trails
   }
+}
 
+fn Visit.mark_saved(edit self, take replaceable: Replaceable) {
   @unsaved = none
+  @replaceable = replaceable
 }
 
 pub fn Visit.is_saved(self) -> Bool { @unsaved is none }
