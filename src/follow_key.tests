@@ -1,4 +1,6 @@
 // Follows gaits with f on real slabs, by keys, and reads the screen.
+import server/scenarios
+import ./machine { on_new_machine, press, start }
 import ./places { dasher_start, tallneck_start }
 import ./player { Player }
 import ./screen { chosen_card, message, shelf_lines }
@@ -103,4 +105,12 @@ test "f does nothing in the dance or on the shelf" {
   shown = player.watch(30)
   before = player.app
   expect player.press("f").runs() == shown.runs() and player.app == before
+}
+
+test "README.md's keys lead to a first ✓" with scenarios {
+  on_new_machine(() => {
+    shown = press(start(""), " dddddddd ss a f")
+    expect message(shown) == "Linked 5 prints. Dasher's trail has all its prints."
+    expect chosen_card(shown) == "Dasher 8/8 ✓"
+  })
 }
