@@ -27,9 +27,8 @@
 ## Other rules that a player would notice
 ### Slabs and trails
 - A slab has 3 to 5 animals, which are never listed in the right order at first.
-- Each animal crosses the whole slab before the next one arrives.
 - A true trail shows its whole gait at least twice, and turns by a quarter at most.
-- A wrong link may be drawn, and so may a trail with more prints than its card gives.
+- A trail may be given more prints than its card says.
 - Cutting a trail at its first print frees just that print.
 
 ### Hints
